@@ -1,0 +1,22 @@
+# Notes
+
+## Open questions
+- **What if the tolerance is finer than floats can vouch for?** The spec names only two endings: the
+  tolerance is met, or the budget runs out. Such a tolerance (0, say) is accepted here, and has a
+  third ending, `:rounding_limit`, once more passes stop helping. Its bound still holds.
+- **What if earlier scores come from a graph that has since changed?** They're taken as a hint, since
+  they can't change the answer. Keys that are gone are ignored and new nodes start at 0. If no
+  positive score is left, the start is cold.
+
+## Rules that must always hold
+1. The scores are never further from the exact answer than the result says, however the run ended.
+2. Every node gets a score, none is negative, and they add up to one, up to rounding.
+3. I'm told "converged" exactly when the bound is within my tolerance, and my budget of passes is
+   never overspent.
+4. A walker at a dead end jumps just as it would on a restart.
+5. Where I start from changes how long it takes, and never the answer that's approached.
+6. Input that has no meaning is refused and changes nothing. All other input is ranked.
+7. A pass takes time in proportion to the nodes and links.
+
+## Other rules
+- The "exact answer" is that for the weights and the damping as the F64s that were passed in.
