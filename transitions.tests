@@ -1,0 +1,36 @@
+fn link(source: u32, target: u32, weight: F64) -> Link { Link { source, target, weight } }
+
+fn Transitions.inflows(self, scores: [F64]) -> List<F64> {
+  List.filled_by(scores.size, node => @inflow(node, scores))
+}
+
+test "a node's score is split among its links by weight" {
+  moves = Transitions(3, [link(2, 0, 7.0), link(0, 1, 1.0), link(1, 1, 2.0), link(0, 2, 3.0)])
+  expect moves.inflows([4.0, 10.0, 100.0]) == [100.0, 11.0, 3.0]
+  expect moves.stranded([4.0, 10.0, 100.0]) == 0.0
+}
+
+test "repeated links add up" {
+  moves = Transitions(2, [link(0, 1, 1.0), link(0, 0, 1.0), link(0, 1, 2.0)])
+  expect moves.inflows([4.0, 0.0]) == [1.0, 3.0]
+}
+
+test "a node with no links, or only weightless ones, is a dead end" {
+  moves = Transitions(3, [link(0, 1, 1.0), link(1, 0, 0.0)])
+  expect moves.inflows([1.0, 2.0, 4.0]) == [0.0, 1.0, 0.0]
+  expect moves.stranded([1.0, 2.0, 4.0]) == 6.0
+}
+
+test "every link into a hub counts once, wherever the blocks end" {
+  count = each(31, 32, 33, 64, 65, 100)
+  moves = Transitions(count, List.filled_by(count, node => link(u32(node), 1, 1.0)))
+  scores = List.filled_by(count, node => F64(node + 1))
+  expect moves.inflow(1, scores) == F64(count * (count + 1) / 2)
+}
+
+test "a hub's rounding doesn't grow with its links" {
+  // A plain sum would lose all 4,096 of the small scores, and be off by 2,048 epsilons.
+  moves = Transitions(4097, List.filled_by(4097, node => link(u32(node), 0, 1.0)))
+  scores = List.filled_by(4097, node => if node == 0 { 1.0 } else { F64.epsilon() / 2.0 })
+  expect moves.inflow(0, scores).is_near(math.exact_sum(scores), 16.0 * F64.epsilon())
+}
