@@ -1,0 +1,62 @@
+// Power iteration over numbered nodes.
+
+import math
+import ./bound { error_bound }
+import ./transitions { Transitions }
+
+pub data Settings {
+  // The chance that a walker follows a link and doesn't restart. It's at least 0, and below 1.
+  damping: F64 = 0.85,
+  // The run stops once its bound on the total absolute error is at most this.
+  tolerance: F64 = 1e-9,
+  // The iteration budget. It's at least 1, since a bound comes from a pass.
+  max_passes: Int = 10_000,
+}
+
+pub type Ending = converged | out_of_passes
+
+pub data Run { scores: List<F64>, error_bound: F64, passes: Int, ending: Ending }
+
+// The settings have to be valid, and `restart` and `start` have to come from `normalize`.
+pub fn run(moves: Transitions, restart: [F64], take start: List<F64>, settings: Settings) -> Run {
+  require restart.size == start.size, settings.max_passes >= 1
+
+  var scores = take start, next = List.filled(restart.size, 0.0), passes = 0
+  loop {
+    pass(moves, restart, settings.damping, scores, edit next)
+    passes += 1
+    swap(edit scores, edit next)
+    change = consume_distance(scores, edit next)
+
+    bound = error_bound(settings.damping, change)
+    ending = reason_to_stop(settings, passes, bound) else continue
+    return Run { scores, error_bound: bound, passes, ending }
+  }
+}
+
+fn reason_to_stop(settings: Settings, passes: Int, bound: F64) -> Ending? {
+  if bound <= settings.tolerance { return :converged }
+  if passes >= settings.max_passes { return :out_of_passes }
+  none
+}
+
+// Takes one step of the walk from `scores`, and writes it to `next`. bound.stet counts the
+// roundings here, so a change to this arithmetic needs a recount.
+fn pass(moves: Transitions, restart: [F64], damping: F64, scores: [F64], edit next: [F64]) {
+  require scores.size == restart.size, next.size == restart.size
+
+  // Dividing by the total keeps its rounding from building up over many passes.
+  follow = damping / math.exact_sum(scores)
+  jump = follow * moves.stranded(scores) + (1.0 - damping)
+  for node in 0..next.size {
+    next[node] = follow * moves.inflow(node, scores) + jump * restart[node]
+  }
+}
+
+// Returns the total absolute difference, and uses `earlier` as its scratch space.
+fn consume_distance(scores: [F64], edit earlier: [F64]) -> F64 {
+  require earlier.size == scores.size
+
+  for node, score in scores { earlier[node] = (score - earlier[node]).abs() }
+  math.exact_sum(earlier)
+}

@@ -1,0 +1,42 @@
+import ./transitions { Link }
+
+// Node 0 links to node 1, which is a dead end.
+fn one_link() -> Transitions { Transitions(2, [Link { source: 0, target: 1, weight: 1.0 }]) }
+
+// The exact answer for that graph, with a damping of 1/2 and even restarts, is 2/5 and 3/5.
+fn run_one_link(tolerance: F64, max_passes: Int) -> Run {
+  run(one_link(), [0.5, 0.5], [0.5, 0.5], Settings { damping: 0.5, tolerance, max_passes })
+}
+
+fn true_error(found: Run) -> F64 {
+  (found.scores[0] - 0.4).abs() + (found.scores[1] - 0.6).abs()
+}
+
+test "a walker at a dead end jumps by the restart weights" {
+  var next = [0.0, 0.0]
+  pass(one_link(), [0.75, 0.25], 0.5, [0.0, 1.0], edit next)
+  expect next == [0.75, 0.25]
+}
+
+test "a pass doesn't hand on a total that has drifted" {
+  var next = [0.0, 0.0]
+  pass(one_link(), [0.5, 0.5], 0.5, [2.0, 2.0], edit next)
+  expect next == [0.375, 0.625]
+}
+
+test "a run stops at the first pass that meets the tolerance" {
+  found = run_one_link(1e-6, 100)
+  expect found.ending == :converged and true_error(found) <= found.error_bound <= 1e-6
+  expect run_one_link(1e-6, found.passes - 1).error_bound > 1e-6
+}
+
+test "a run that converges on its last pass has converged" {
+  found = run_one_link(1e-6, 100)
+  expect run_one_link(found.error_bound, found.passes) == found
+}
+
+test "a run that's out of passes says so, and its bound holds" {
+  found = run_one_link(1e-6, 1)
+  expect found.ending == :out_of_passes and found.passes == 1 and found.scores == [0.375, 0.625]
+  expect true_error(found) <= found.error_bound and found.error_bound.is_near(0.25, 1e-13)
+}
