@@ -1,0 +1,79 @@
+fn graph_of(links: [(Str, Str, F64)]) -> Graph<Text> {
+  var builder = Builder<Text>.new()
+  for (source, target, weight) in links { builder.add_link(source, target, weight) }
+  builder.build()
+}
+
+fn converged(take outcome: Outcome<Text>) -> Ranking<Text> {
+  :converged(ranking) = take outcome else panic("it should have converged")
+  ranking
+}
+
+// Whether these are the scores, in this order, to within the ranking's own bound.
+fn Ranking.is_near(self, expected: [F64]) -> Bool {
+  var distance = 0.0
+  for at, score in @scores.values() { distance += (score - expected[at]).abs() }
+  @scores.size == expected.size and distance <= @error_bound
+}
+
+test "links are followed in proportion to their weights" {
+  graph = graph_of([("a", "b", 3.0), ("a", "c", 1.0), ("b", "a", 1.0), ("c", "a", 9.0)])
+  ranking = converged(graph.rank(Settings { damping: 0.5 }))
+  expect ranking.scores.keys() == ["a", "b", "c"] and ranking.error_bound <= 1e-9
+  expect ranking.is_near([4.0 / 9.0, 3.0 / 9.0, 2.0 / 9.0])
+}
+
+test "a node with no links is ranked, and adding a node twice changes nothing" {
+  var builder = Builder<Text>.new()
+  builder.add_link("a", "b")
+  builder.add_node("alone")
+  builder.add_node("a")
+  graph = builder.build()
+  expect graph.node_count() == 3 and graph.has("alone") and not graph.has("other")
+  expect converged(graph.rank(Settings { damping: 0.5 })).is_near([2.0 / 7.0, 3.0 / 7.0, 2.0 / 7.0])
+}
+
+test "a single node gets the whole score" {
+  var builder = Builder<(Int, Bool)>.new()
+  builder.add_node((7, true))
+  expect builder.build().rank().best_effort().scores[(7, true)] == 1.0
+}
+
+test "with no damping, links don't matter" {
+  ranking = converged(graph_of([("a", "b", 1.0)]).rank(Settings { damping: 0.0 }))
+  expect ranking.scores.values() == [0.5, 0.5] and ranking.passes == 1
+}
+
+test "higher damping needs more passes" {
+  graph = graph_of([("a", "b", 1.0), ("b", "a", 1.0), ("c", "a", 1.0)])
+  passes = [0.5, 0.85, 0.99].map(damping => converged(graph.rank(Settings { damping })).passes)
+  expect passes[0] < passes[1] < passes[2]
+}
+
+test "a result says when the budget ran out, and its bound still holds" {
+  outcome = graph_of([("a", "b", 1.0)]).rank(Settings { damping: 0.5, max_passes: 2 })
+  expect outcome is :out_of_passes(_)
+  ranking = outcome.best_effort()
+  expect ranking.passes == 2 and ranking.error_bound > 1e-9 and ranking.is_near([0.4, 0.6])
+}
+
+test "a link with a bad weight adds nothing" {
+  var builder = Builder<Text>.new()
+  expect builder.add_link("a", "b", each(-1.0, F64.nan(), F64.infinity())) fails BadWeight {}
+  expect builder.build().rank() fails :no_nodes
+}
+
+test "settings that have no meaning are refused" {
+  graph = graph_of([("a", "b", 1.0)])
+  for damping in [1.0, 1.5, -0.1, F64.nan()] {
+    expect graph.rank(Settings { damping }) fails :bad_damping
+  }
+
+  for tolerance in [-1e-9, F64.nan()] {
+    expect graph.rank(Settings { tolerance }) fails :bad_tolerance
+  }
+
+  for max_passes in [0, -1] {
+    expect graph.rank(Settings { max_passes }) fails :bad_max_passes
+  }
+}
