@@ -1,0 +1,83 @@
+// Compares the package with the exact answer, on generated graphs.
+
+import math
+import pagerank { Builder, Graph, Outcome, Settings }
+import ./exact
+
+const node_count = 4
+
+type Node = Int where 0 <= it < node_count
+
+table Weight | value: F64 {
+  zero       | 0.0
+  one        | 1.0
+  tenth      | 0.1
+  seven      | 7.0
+  faint      | 1e-17
+  smallest   | 5e-324
+  largest    | 1.7976931348623157e308
+}
+
+table Damping | value: F64 {
+  usual       | 0.85
+  off         | 0.0
+  slight      | 1e-300
+  half        | 0.5
+  high        | 0.99
+  very_high   | 0.999999
+  highest     | 0.9999999999999999
+}
+
+table Tolerance | value: F64 {
+  usual         | 1e-9
+  zero          | 0.0
+  fine          | 1e-13
+  coarse        | 0.01
+}
+
+type Budget = Int where 1 <= it <= 300
+
+data Case {
+  links: List<(Node, Node, Weight)>,
+  damping: Damping,
+  tolerance: Tolerance,
+  budget: Budget,
+}
+
+fn Case.graph(self) -> Graph<Int> {
+  var builder = Builder<Int>.new()
+  for node in 0..node_count { builder.add_node(node) }
+  for (source, target, weight) in @links { builder.add_link(source, target, weight.value) }
+  builder.build()
+}
+
+fn Case.settings(self) -> Settings {
+  Settings { damping: @damping.value, tolerance: @tolerance.value, max_passes: @budget }
+}
+
+// Expects all that a result promises.
+fn Case.check(self, outcome: Outcome<Int>, restart: [F64]) {
+  ranking = outcome.best_effort()
+  scores = ranking.scores.values()
+  links = @links.map(((source, target, weight)) => (Int(source), Int(target), weight.value))
+  expect exact.solve(links, restart, @damping.value).is_within(ranking.error_bound, scores)
+  expect scores.all(score => score >= 0.0) and math.exact_sum(scores).is_near(1.0, 1e-14)
+  expect (outcome is :converged(_)) == (ranking.error_bound <= @tolerance.value)
+  expect 1 <= ranking.passes <= @budget
+}
+
+test "global scores are within their bound" (case: Case) {
+  case.check(case.graph().rank(case.settings()), [1.0; node_count])
+}
+
+test "the bound holds after every pass, where the error fades as slowly as it can" {
+  // Node 0 barely leaks into node 1, so each change is the last one times about the damping.
+  case = Case {
+    links: [(0, 0, :seven), (0, 1, :tenth), (1, 1, :one), (2, 2, :one), (3, 3, :one)],
+    damping: each(Damping.usual, :highest),
+    tolerance: :zero,
+    budget: each(1, 2, 3, 10, 50, 150, 200, 300),
+  }
+
+  case.check(case.graph().rank(case.settings()), [1.0; node_count])
+}
