@@ -36,15 +36,25 @@ BadWeight is Shown {
   fn text(self) -> Text { "a link's weight has to be finite, and at least 0" }
 }
 
-pub type RankError = no_nodes | bad_damping | bad_tolerance | bad_max_passes
+pub type RankError<K: Key + Copy + Owned> =
+  | no_nodes
+  | bad_damping
+  | bad_tolerance
+  | bad_max_passes
+  | bad_restart_weight(K)
+  | unknown_restart_node(K)
+  | nowhere_to_restart
 
-RankError is Shown {
+RankError<K: Key + Copy + Owned> is Shown {
   fn text(self) -> Text {
     match self {
       :no_nodes => "a graph with no nodes can't be ranked"
       :bad_damping => "the damping has to be at least 0, and below 1"
       :bad_tolerance => "the tolerance has to be at least 0"
       :bad_max_passes => "max_passes has to be at least 1"
+      :bad_restart_weight(_) => "a restart weight has to be finite, and at least 0"
+      :unknown_restart_node(_) => "a restart weight is for a node that isn't in the graph"
+      :nowhere_to_restart => "at least one restart weight has to be above 0"
     }
   }
 }
@@ -79,14 +89,27 @@ pub fn Graph.node_count(self) -> Size { @nodes.size }
 pub fn Graph.has(self, key: K) -> Bool { @nodes.has(key) }
 
 // Scores each node by the share of its time that a random walker spends there.
-pub fn Graph.rank(self, settings: Settings = Settings {}) -> Outcome<K> fails RankError {
+//
+// With `restart`, the scores are personalised: a walker who restarts, or is at a dead end, jumps to
+// a node in proportion to its weight there, and never to one that's left out. Without it, every
+// node is as likely.
+pub fn Graph.rank(
+  self,
+  settings: Settings = Settings {},
+  restart: Map<K, F64>? = none,
+) -> Outcome<K> fails RankError<K> {
   if @nodes.is_empty() { fail :no_nodes }
   if not 0.0 <= settings.damping < 1.0 { fail :bad_damping }
   if not settings.tolerance >= 0.0 { fail :bad_tolerance }
   if settings.max_passes < 1 { fail :bad_max_passes }
 
-  var jumps = List.filled(@nodes.size, 1.0)
-  _ = normalize(edit jumps)
+  var jumps = if restart is some(chosen) {
+    @restart_weights(chosen)
+  } else {
+    List.filled(@nodes.size, 1.0)
+  }
+
+  if not normalize(edit jumps) { fail :nowhere_to_restart }
   found = walk.run(@moves, jumps, jumps, settings)
 
   scores = @by_key(found.scores)
@@ -95,6 +118,19 @@ pub fn Graph.rank(self, settings: Settings = Settings {}) -> Outcome<K> fails Ra
     :converged => :converged(ranking)
     :out_of_passes => :out_of_passes(ranking)
   }
+}
+
+fn Graph.restart_weights(self, restart: Map<K, F64>) -> List<F64> fails RankError<K> {
+  var weights = List.filled(@nodes.size, 0.0)
+  for key, weight in restart {
+    if not is_weight(weight) { fail :bad_restart_weight(key) }
+
+    // Skipping this key would silently answer a different question.
+    node = @nodes.position(key) else fail :unknown_restart_node(key)
+    weights[node] = weight
+  }
+
+  weights
 }
 
 fn Graph.by_key(self, scores: [F64]) -> Map<K, F64> {

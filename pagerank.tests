@@ -77,3 +77,30 @@ test "settings that have no meaning are refused" {
     expect graph.rank(Settings { max_passes }) fails :bad_max_passes
   }
 }
+
+fn keyed(pairs: [(Str, F64)]) -> Map<Text, F64> { Map.of(pairs, ((key, x)) => (copy key, x)) }
+
+test "restarts and dead ends both lead to the chosen nodes" {
+  graph = graph_of([("a", "b", 1.0), ("c", "a", 1.0)])
+  ranking = converged(graph.rank(Settings { damping: 0.5 }, restart: keyed([("a", 5.0)])))
+  expect ranking.is_near([2.0 / 3.0, 1.0 / 3.0, 0.0])
+
+  // No walker ever reaches c.
+  expect ranking.scores["c"] == 0.0
+}
+
+test "even restart weights give the global scores" {
+  graph = graph_of([("a", "b", 1.0), ("c", "a", 1.0)])
+  expect graph.rank(restart: keyed([("c", 3.0), ("a", 3.0), ("b", 3.0)])) == graph.rank()
+}
+
+test "restart weights that have no meaning are refused" {
+  graph = graph_of([("a", "b", 1.0)])
+  for bad in [-1.0, F64.nan(), F64.infinity()] {
+    expect graph.rank(restart: keyed([("a", 1.0), ("b", bad)])) fails :bad_restart_weight("b")
+  }
+
+  expect graph.rank(restart: keyed([("a", 1.0), ("z", 1.0)])) fails :unknown_restart_node("z")
+  expect graph.rank(restart: keyed([("a", 0.0)])) fails :nowhere_to_restart
+  expect graph.rank(restart: keyed([])) fails :nowhere_to_restart
+}

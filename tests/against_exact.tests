@@ -81,3 +81,20 @@ test "the bound holds after every pass, where the error fades as slowly as it ca
 
   case.check(case.graph().rank(case.settings()), [1.0; node_count])
 }
+
+type Weights = [Weight; node_count]
+
+fn values(weights: Weights) -> List<F64> { weights.map(weight => weight.value) }
+
+fn keyed(weights: Weights) -> Map<Int, F64> {
+  Map.of_pairs(List.filled_by(node_count, node => (Int(node), weights[node].value)))
+}
+
+test "personalised scores are within their bound" (case: Case, restart: Weights) {
+  if restart.all(weight => weight == :zero) {
+    expect case.graph().rank(case.settings(), keyed(restart)) fails :nowhere_to_restart
+    return
+  }
+
+  case.check(case.graph().rank(case.settings(), keyed(restart)), values(restart))
+}
