@@ -20,3 +20,5 @@
 
 ## Other rules
 - The "exact answer" is that for the weights and the damping as the F64s that were passed in.
+- A cold start begins at the restart weights, so a node that no walker can reach scores exactly 0.
+  After a warm start it may keep a trace of its earlier score, which the bound covers.

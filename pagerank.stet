@@ -44,6 +44,7 @@ pub type RankError<K: Key + Copy + Owned> =
   | bad_restart_weight(K)
   | unknown_restart_node(K)
   | nowhere_to_restart
+  | bad_start_score(K)
 
 RankError<K: Key + Copy + Owned> is Shown {
   fn text(self) -> Text {
@@ -55,6 +56,7 @@ RankError<K: Key + Copy + Owned> is Shown {
       :bad_restart_weight(_) => "a restart weight has to be finite, and at least 0"
       :unknown_restart_node(_) => "a restart weight is for a node that isn't in the graph"
       :nowhere_to_restart => "at least one restart weight has to be above 0"
+      :bad_start_score(_) => "a score to start from has to be finite, and at least 0"
     }
   }
 }
@@ -93,10 +95,14 @@ pub fn Graph.has(self, key: K) -> Bool { @nodes.has(key) }
 // With `restart`, the scores are personalised: a walker who restarts, or is at a dead end, jumps to
 // a node in proportion to its weight there, and never to one that's left out. Without it, every
 // node is as likely.
+//
+// With `start`, the iteration begins at those scores, which saves passes if they're close. They may
+// come from an older graph, and needn't add up to one.
 pub fn Graph.rank(
   self,
   settings: Settings = Settings {},
-  restart: Map<K, F64>? = none,
+  restart: read Map<K, F64>? = none,
+  start: read Map<K, F64>? = none,
 ) -> Outcome<K> fails RankError<K> {
   if @nodes.is_empty() { fail :no_nodes }
   if not 0.0 <= settings.damping < 1.0 { fail :bad_damping }
@@ -110,7 +116,8 @@ pub fn Graph.rank(
   }
 
   if not normalize(edit jumps) { fail :nowhere_to_restart }
-  found = walk.run(@moves, jumps, jumps, settings)
+  warm = if start is some(earlier) { @warm_start(earlier) } else { none }
+  found = walk.run(@moves, jumps, warm else copy jumps, settings)
 
   scores = @by_key(found.scores)
   ranking = Ranking { scores, error_bound: found.error_bound, passes: found.passes }
@@ -131,6 +138,19 @@ fn Graph.restart_weights(self, restart: Map<K, F64>) -> List<F64> fails RankErro
   }
 
   weights
+}
+
+// Returns none if no node of this graph has a positive score to start from.
+fn Graph.warm_start(self, start: Map<K, F64>) -> List<F64>? fails RankError<K> {
+  var scores = List.filled(@nodes.size, 0.0)
+  for key, score in start {
+    if not is_weight(score) { fail :bad_start_score(key) }
+
+    // The node may have left the graph since, and skipping it can't change the answer.
+    if @nodes.position(key) is some(node) { scores[node] = score }
+  }
+
+  if normalize(edit scores) { scores } else { none }
 }
 
 fn Graph.by_key(self, scores: [F64]) -> Map<K, F64> {

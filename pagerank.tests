@@ -104,3 +104,36 @@ test "restart weights that have no meaning are refused" {
   expect graph.rank(restart: keyed([("a", 0.0)])) fails :nowhere_to_restart
   expect graph.rank(restart: keyed([])) fails :nowhere_to_restart
 }
+
+const seesaw: [(Str, Str, F64)] = [("a", "b", 1.0), ("b", "a", 1.0), ("c", "a", 1.0)]
+
+test "starting from the answer takes one pass" {
+  graph = graph_of(seesaw)
+  earlier = converged(graph.rank())
+  expect earlier.passes > 100 and converged(graph.rank(start: earlier.scores)).passes == 1
+}
+
+test "a run that was out of passes can be carried on" {
+  graph = graph_of(seesaw)
+  earlier = graph.rank(Settings { max_passes: 50 }).best_effort()
+  later = converged(graph.rank(start: earlier.scores))
+  expect earlier.passes + later.passes == converged(graph.rank()).passes
+}
+
+test "scores from before the graph changed lead to the new answer" {
+  earlier = converged(graph_of([("a", "gone", 1.0), ("gone", "a", 1.0)]).rank())
+  later = graph_of([("a", "new", 1.0)]).rank(Settings { damping: 0.5 }, start: earlier.scores)
+  expect later is :converged(ranking) and ranking.is_near([0.4, 0.6])
+}
+
+test "a start with nothing to go on is a cold one" {
+  graph = graph_of(seesaw)
+  for start in [keyed([]), keyed([("a", 0.0)]), keyed([("gone", 1.0)])] {
+    expect graph.rank(start: start) == graph.rank()
+  }
+}
+
+test "a score that has no meaning is refused as a start" {
+  start = keyed([("a", each(-1.0, F64.nan(), F64.infinity()))])
+  expect graph_of(seesaw).rank(start: start) fails :bad_start_score("a")
+}

@@ -98,3 +98,29 @@ test "personalised scores are within their bound" (case: Case, restart: Weights)
 
   case.check(case.graph().rank(case.settings(), keyed(restart)), values(restart))
 }
+
+test "a warm start is within its bound of the same answer" (
+  case: Case,
+  restart: Weights,
+  start: Weights,
+) {
+  case.check(case.graph().rank(case.settings(), start: keyed(start)), [1.0; node_count])
+  if restart.any(weight => weight != :zero) {
+    case.check(case.graph().rank(case.settings(), keyed(restart), keyed(start)), values(restart))
+  }
+}
+
+test "the bound is tight where the error only fades by the damping" (passes: Budget) {
+  // The walker starts at node 1, which it leaves only by restarting.
+  case = Case {
+    links: [(0, 0, :one), (1, 1, :one)],
+    damping: :high,
+    tolerance: :zero,
+    budget: passes,
+  }
+
+  restart: Weights = [:one, :zero, :zero, :zero]
+  outcome = case.graph().rank(case.settings(), keyed(restart), keyed([:zero, :one, :zero, :zero]))
+  case.check(outcome, values(restart))
+  expect outcome.best_effort().error_bound.is_near(2.0 * (0.99).powi(passes), 1e-11)
+}
