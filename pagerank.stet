@@ -28,7 +28,14 @@ pub data Ranking<K: Key + Copy + Owned> {
 }
 
 // How a run ended. The ranking's error bound holds in every case.
-pub type Outcome<K: Key + Copy + Owned> = converged(Ranking<K>) | out_of_passes(Ranking<K>)
+pub type Outcome<K: Key + Copy + Owned> =
+  // The bound is within the tolerance.
+  | converged(Ranking<K>)
+  // The budget ran out first. To carry on, start from these scores.
+  | out_of_passes(Ranking<K>)
+  // The tolerance is below what rounding allows, which is about 1.4e-14 / (1 - damping), and the
+  // bound has come within twice that.
+  | rounding_limit(Ranking<K>)
 
 pub data BadWeight {}
 
@@ -124,6 +131,7 @@ pub fn Graph.rank(
   match found.ending {
     :converged => :converged(ranking)
     :out_of_passes => :out_of_passes(ranking)
+    :rounding_limit => :rounding_limit(ranking)
   }
 }
 
@@ -165,6 +173,6 @@ fn Graph.by_key(self, scores: [F64]) -> Map<K, F64> {
 // Returns the ranking whether or not it met the tolerance, so look at its error bound.
 pub fn Outcome.best_effort(take self) -> Ranking<K> {
   match take self {
-    :converged(ranking) | :out_of_passes(ranking) => ranking
+    :converged(ranking) | :out_of_passes(ranking) | :rounding_limit(ranking) => ranking
   }
 }

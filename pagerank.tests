@@ -137,3 +137,14 @@ test "a score that has no meaning is refused as a start" {
   start = keyed([("a", each(-1.0, F64.nan(), F64.infinity()))])
   expect graph_of(seesaw).rank(start: start) fails :bad_start_score("a")
 }
+
+test "a tolerance that rounding rules out doesn't use up the budget" {
+  outcome = graph_of(seesaw).rank(Settings { tolerance: each(0.0, 9e-14) })
+  expect outcome is :rounding_limit(ranking)
+    and ranking.passes < 250
+    and ranking.error_bound < 2e-13
+}
+
+test "a tolerance that rounding just allows is met" {
+  expect graph_of(seesaw).rank(Settings { tolerance: 1e-13 }) is :converged(_)
+}

@@ -13,7 +13,7 @@ pub data Settings {
   max_passes: Int = 10_000,
 }
 
-pub type Ending = converged | out_of_passes
+pub type Ending = converged | out_of_passes | rounding_limit
 
 pub data Run { scores: List<F64>, error_bound: F64, passes: Int, ending: Ending }
 
@@ -37,6 +37,10 @@ pub fn run(moves: Transitions, restart: [F64], take start: List<F64>, settings: 
 fn reason_to_stop(settings: Settings, passes: Int, bound: F64) -> Ending? {
   if bound <= settings.tolerance { return :converged }
   if passes >= settings.max_passes { return :out_of_passes }
+
+  // Not even a pass that changed nothing would meet the tolerance, and it would gain little.
+  floor = error_bound(settings.damping, 0.0)
+  if settings.tolerance < floor and bound <= 2.0 * floor { return :rounding_limit }
   none
 }
 

@@ -64,6 +64,7 @@ fn Case.check(self, outcome: Outcome<Int>, restart: [F64]) {
   expect scores.all(score => score >= 0.0) and math.exact_sum(scores).is_near(1.0, 1e-14)
   expect (outcome is :converged(_)) == (ranking.error_bound <= @tolerance.value)
   expect 1 <= ranking.passes <= @budget
+  if outcome is :out_of_passes(_) { expect ranking.passes == @budget }
 }
 
 test "global scores are within their bound" (case: Case) {
