@@ -176,3 +176,12 @@ pub fn Outcome.best_effort(take self) -> Ranking<K> {
     :converged(ranking) | :out_of_passes(ranking) | :rounding_limit(ranking) => ranking
   }
 }
+
+// Returns the `count` highest scores, or all of them if there are fewer, with the highest first.
+// Equal scores keep their order. Two that differ by less than the error bound may be in the wrong
+// one.
+pub fn Ranking.top(self, count: Size) -> List<(K, F64)> {
+  var order = List.filled_by(@scores.size, at => at)
+  order.sort_by(at => -@scores.value_at(at))
+  order.first_items(count).map(at => (copy @scores.key_at(at), @scores.value_at(at)))
+}

@@ -148,3 +148,11 @@ test "a tolerance that rounding rules out doesn't use up the budget" {
 test "a tolerance that rounding just allows is met" {
   expect graph_of(seesaw).rank(Settings { tolerance: 1e-13 }) is :converged(_)
 }
+
+test "the top scores come highest first, and ties keep their order" {
+  scores = keyed([("low", 0.1), ("y", 0.2), ("high", 0.5), ("x", 0.2)])
+  ranking = Ranking { scores, error_bound: 0.0, passes: 1 }
+  expect ranking.top(2) == [("high", 0.5), ("y", 0.2)]
+  expect ranking.top(9).map(entry => entry.0) == ["high", "y", "x", "low"]
+  expect ranking.top(0).is_empty()
+}

@@ -1,0 +1,14 @@
+import system { FakeLog, FakeStdout }
+
+test "the demo recommends what goes with a tent" {
+  var stdout = FakeStdout.new()
+  code = with Console = edit stdout, Log = FakeLog.new() { main() }
+  expect code == 0
+  expect stdout.out.utf8_lossy().lines() == [
+    "Overall: tea 0.3597, mug 0.3574, fuel 0.1051 (117 passes)",
+    "After a tent: stove, fuel",
+    "One sale later: tea 0.3596, mug 0.3573, fuel 0.1053 (72 passes)",
+    "In a hurry: mug 0.3571, tea 0.3568, fuel 0.1066 (10 passes)",
+    "Its error bound is 0.045",
+  ]
+}
