@@ -1,0 +1,31 @@
+// Times a random graph that has ten links for each node, some hubs, and a tenth dead ends. The
+// argument is the number of nodes.
+import pagerank { Builder }
+import random
+
+fn main() -> u8 {
+  node_count = Env.args().first()?.to_int() else 0
+  if node_count < 10 {
+    Log.line("give the number of nodes, which is at least 10")
+    return 2
+  }
+
+  started = Clock.monotonic()
+  var rng = random.new(1), builder = Builder<Int>.new()
+  for node in 0..node_count { builder.add_node(node) }
+  for _ in 0..10 * node_count {
+    source = rng.between(node_count / 10, node_count - 1)
+    target = rng.below(1 + rng.below(1 + rng.below(node_count)))
+    builder.add_link(source, node_count - 1 - target, rng.float())
+  }
+
+  added = Clock.monotonic()
+  graph = builder.build()
+  built = Clock.monotonic()
+  ranking = graph.rank().best_effort()
+  ranked = Clock.monotonic()
+
+  Console.print("add {added - started}, build {built - added}, rank {ranked - built}")
+  Console.print("{ranking.passes} passes, with an error bound of {ranking.error_bound}")
+  0
+}

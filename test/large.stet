@@ -1,0 +1,47 @@
+// Ranks two graphs of a million nodes whose exact answers have a formula.
+import math
+import pagerank { Builder, Ranking, Settings }
+
+const node_count = 1_000_000
+const damping = 0.875
+
+// Near the finest that this damping allows. Summing a hub's links plainly would miss it.
+const tolerance = 1e-12
+
+fn main() {
+  check_star()
+  check_ring()
+}
+
+// Every node links to node 0, which is a dead end.
+fn check_star() {
+  var builder = Builder<Int>.new()
+  builder.add_node(0)
+  for node in 1..node_count { builder.add_link(node, 0, F64(node)) }
+  outcome = builder.build().rank(Settings { damping, tolerance })
+  :converged(ranking) = outcome else panic("the star didn't converge")
+
+  cited = damping * F64(node_count - 1)
+  leaf = 1.0 / (F64(node_count) + cited)
+  check(ranking, node => if node == 0 { leaf * (1.0 + cited) } else { leaf })
+}
+
+// Each node links to the next, and the walker restarts at node 0.
+fn check_ring() {
+  var builder = Builder<Int>.new()
+  for node in 0..node_count { builder.add_link(node, (node + 1) % node_count) }
+  restart = Map<Int, F64>.of_pairs([(0, 1.0)])
+  outcome = builder.build().rank(Settings { damping, tolerance }, restart)
+  :converged(ranking) = outcome else panic("the ring didn't converge")
+
+  // The walkers who get all the way round are far too few for a float to hold.
+  check(ranking, node => (1.0 - damping) * damping.pow(F64(node)))
+}
+
+fn check(ranking: Ranking<Int>, exact: fn(Int) -> F64) {
+  scores = ranking.scores.values()
+  error = math.exact_sum(List.filled_by(node_count, node => (scores[node] - exact(node)).abs()))
+  Console.print("{ranking.passes} passes, error {error}, bound {ranking.error_bound}")
+  if not error <= ranking.error_bound <= tolerance { panic("the bound doesn't hold") }
+  if not math.exact_sum(scores).is_near(1.0, 1e-14) { panic("the scores don't add up to one") }
+}
