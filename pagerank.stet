@@ -111,6 +111,24 @@ pub fn Graph.rank(
   restart: read Map<K, F64>? = none,
   start: read Map<K, F64>? = none,
 ) -> Outcome<K> fails RankError<K> {
+  claim terminates
+  claim if succeeds {
+    match result {
+      :converged(found) => found.error_bound <= settings.tolerance
+      :out_of_passes(found) => {
+        not found.error_bound <= settings.tolerance and found.passes == settings.max_passes
+      }
+      :rounding_limit(found) => {
+        not found.error_bound <= settings.tolerance and found.passes < settings.max_passes
+      }
+    }
+  }
+
+  claim if succeeds { 1 <= result.best_effort().passes <= settings.max_passes }
+  claim if succeeds {
+    every key: K { result.best_effort().scores.has(key) == @has(key) }
+  }
+
   if @nodes.is_empty() { fail :no_nodes }
   if not 0.0 <= settings.damping < 1.0 { fail :bad_damping }
   if not settings.tolerance >= 0.0 { fail :bad_tolerance }
@@ -164,9 +182,18 @@ fn Graph.warm_start(self, start: Map<K, F64>) -> List<F64>? fails RankError<K> {
 fn Graph.by_key(self, scores: [F64]) -> Map<K, F64> {
   require scores.size == @nodes.size
 
+  claim every key: K { result.has(key) == @nodes.has(key) }
+
   var keyed = Map<K, F64>()
   keyed.reserve(scores.size)
-  for node, score in scores { keyed.set(@nodes.key_at(node), score) }
+  for node, score in scores {
+    invariant every key: K {
+      keyed.has(key) == (@nodes.position(key) is some(at) and at < node)
+    }
+
+    keyed.set(@nodes.key_at(node), score)
+  }
+
   keyed
 }
 

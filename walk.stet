@@ -21,8 +21,17 @@ pub data Run { scores: List<F64>, error_bound: F64, passes: Int, ending: Ending 
 pub fn run(moves: Transitions, restart: [F64], take start: List<F64>, settings: Settings) -> Run {
   require restart.size == start.size, settings.max_passes >= 1
 
+  claim terminates
+  claim result.scores.size == restart.size
+  claim 1 <= result.passes <= settings.max_passes
+  claim (result.ending is :converged) == (result.error_bound <= settings.tolerance)
+  claim if result.ending is :out_of_passes { result.passes == settings.max_passes }
+  claim if result.ending is :rounding_limit { result.passes < settings.max_passes }
+
   var scores = take start, next = List.filled(restart.size, 0.0), passes = 0
   loop {
+    decreases settings.max_passes - passes
+
     pass(moves, restart, settings.damping, scores, edit next)
     passes += 1
     swap(edit scores, edit next)
