@@ -36,5 +36,10 @@ const upward = 1.0 + 8.0 * F64.epsilon()
 
 // `change` is the total absolute difference between the scores before and after the last pass.
 pub fn error_bound(damping: F64, change: F64) -> F64 {
+  // Two lists of scores differ by at most 2, and rounding. 1e-14 is just over 2e.
+  claim if 0.0 <= damping < 1.0 and 0.0 <= change <= 3.0 {
+    1e-14 <= result * (1.0 - damping) - damping * change <= 3e-14
+  }
+
   (damping * change + rounding_allowance) / (1.0 - damping) * upward
 }

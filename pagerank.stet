@@ -6,6 +6,7 @@
 
 pub module
 
+import ./bound
 import ./transitions { Link, Transitions }
 import ./walk
 import ./weights { is_weight, normalize }
@@ -75,6 +76,14 @@ pub fn Builder.add_node(edit self, key: K) { @nodes.add(key) }
 
 // Adds a link, and either end that's new. The weights of repeated links add up.
 pub fn Builder.add_link(edit self, source: K, target: K, weight: F64 = 1.0) fails BadWeight {
+  claim fails == not is_weight(weight)
+  claim if fails { identical(self, old self) }
+  claim if succeeds {
+    every key: K {
+      @nodes.has(key) == ((old @nodes).has(key) or key == source or key == target)
+    }
+  }
+
   if not is_weight(weight) { fail BadWeight {} }
   link = Link { source: @number_of(source), target: @number_of(target), weight }
   @links.push(link)
@@ -89,6 +98,8 @@ fn Builder.number_of(edit self, key: K) -> u32 {
 
 // Takes time in proportion to the nodes and links.
 pub fn Builder.build(take self) -> Graph<K> {
+  claim identical(result.nodes, old @nodes)
+
   moves = Transitions(@nodes.size, @links)
   Graph { nodes: take @nodes, moves }
 }
@@ -112,6 +123,8 @@ pub fn Graph.rank(
   start: read Map<K, F64>? = none,
 ) -> Outcome<K> fails RankError<K> {
   claim terminates
+  claim succeeds == (@node_count() > 0 and is_valid(settings) and @accepts(restart, start))
+
   claim if succeeds {
     match result {
       :converged(found) => found.error_bound <= settings.tolerance
@@ -119,7 +132,9 @@ pub fn Graph.rank(
         not found.error_bound <= settings.tolerance and found.passes == settings.max_passes
       }
       :rounding_limit(found) => {
-        not found.error_bound <= settings.tolerance and found.passes < settings.max_passes
+        not found.error_bound <= settings.tolerance
+          and found.passes < settings.max_passes
+          and settings.tolerance < bound.error_bound(settings.damping, 0.0)
       }
     }
   }
@@ -154,8 +169,20 @@ pub fn Graph.rank(
 }
 
 fn Graph.restart_weights(self, restart: Map<K, F64>) -> List<F64> fails RankError<K> {
+  claim succeeds == every key, weight in restart { @has(key) and is_weight(weight) }
+  claim if succeeds {
+    result.size == @nodes.size and every node, weight in result {
+      identical(weight, restart.get(@nodes.key_at(node)) else 0.0)
+    }
+  }
+
   var weights = List.filled(@nodes.size, 0.0)
   for key, weight in restart {
+    invariant every node in 0..@nodes.size {
+      spec seen = @nodes.key_at(node)
+      identical(weights[node], if _rest.has(seen) { 0.0 } else { restart.get(seen) else 0.0 })
+    }
+
     if not is_weight(weight) { fail :bad_restart_weight(key) }
 
     // Skipping this key would silently answer a different question.
@@ -168,6 +195,8 @@ fn Graph.restart_weights(self, restart: Map<K, F64>) -> List<F64> fails RankErro
 
 // Returns none if no node of this graph has a positive score to start from.
 fn Graph.warm_start(self, start: Map<K, F64>) -> List<F64>? fails RankError<K> {
+  claim succeeds == every _, score in start { is_weight(score) }
+
   var scores = List.filled(@nodes.size, 0.0)
   for key, score in start {
     if not is_weight(score) { fail :bad_start_score(key) }
@@ -211,4 +240,22 @@ pub fn Ranking.top(self, count: Size) -> List<(K, F64)> {
   var order = List.filled_by(@scores.size, at => at)
   order.sort_by(at => -@scores.value_at(at))
   order.first_items(count).map(at => (copy @scores.key_at(at), @scores.value_at(at)))
+}
+
+// The claims above use these definitions.
+
+spec fn is_valid(settings: Settings) -> Bool {
+  0.0 <= settings.damping < 1.0 and settings.tolerance >= 0.0 and settings.max_passes >= 1
+}
+
+spec fn Graph.accepts(self, restart: read Map<K, F64>?, start: read Map<K, F64>?) -> Bool {
+  restart_is_valid = if restart is some(chosen) {
+    (every key, weight in chosen { @has(key) and is_weight(weight) })
+      and any _, weight in chosen { weight > 0.0 }
+  }
+
+  restart_is_valid
+    and if start is some(earlier) {
+      every _, score in earlier { is_weight(score) }
+    }
 }

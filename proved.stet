@@ -1,12 +1,19 @@
-// A generic function is proved for the types that the package gives it, so this file uses each with
-// Text and with Int keys. Users can't import it.
-import ./pagerank { Builder, Graph, Outcome, Settings }
+// A generic function is proved for the types that the package gives it. test/ and bench/ give each
+// Int keys, and this file gives it Text keys. Users can't import it.
+import ./pagerank { Builder, Outcome, Settings }
 
-pub fn rank_texts(
-  graph: Graph<Text>,
+pub fn link_and_rank(
+  take builder: Builder<Text>,
+  link: (Text, Text, F64),
   settings: Settings,
   restart: read Map<Text, F64>?,
   start: read Map<Text, F64>?,
 ) -> Outcome<Text> {
-  graph.rank(settings, restart, start)
+  claim if succeeds {
+    [link.0, link.1].all(end => result.best_effort().scores.has(end))
+  }
+
+  var grown = take builder
+  grown.add_link(link.0, link.1, link.2)
+  grown.build().rank(settings, restart, start)
 }

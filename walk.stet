@@ -26,7 +26,9 @@ pub fn run(moves: Transitions, restart: [F64], take start: List<F64>, settings: 
   claim 1 <= result.passes <= settings.max_passes
   claim (result.ending is :converged) == (result.error_bound <= settings.tolerance)
   claim if result.ending is :out_of_passes { result.passes == settings.max_passes }
-  claim if result.ending is :rounding_limit { result.passes < settings.max_passes }
+  claim if result.ending is :rounding_limit {
+    result.passes < settings.max_passes and settings.tolerance < error_bound(settings.damping, 0.0)
+  }
 
   var scores = take start, next = List.filled(restart.size, 0.0), passes = 0
   loop {

@@ -2,7 +2,11 @@
 
 import math
 
-pub fn is_weight(x: F64) -> Bool { x.is_finite() and x >= 0.0 }
+pub fn is_weight(x: F64) -> Bool {
+  claim result == (0.0 <= x <= F64.max_value())
+
+  x.is_finite() and x >= 0.0
+}
 
 // Scales weights so that they add up to one. Returns false, and leaves them alone, if none of them
 // is positive.
@@ -10,8 +14,12 @@ pub fn is_weight(x: F64) -> Bool { x.is_finite() and x >= 0.0 }
 // However many weights there are, each result is within four roundings of its exact value: one in
 // its numerator, two in its denominator, and the division. The error bound counts on that.
 pub fn normalize(edit weights: [F64]) -> Bool {
+  claim result == any weight in old weights { weight > 0.0 }
+
   var largest = 0.0
-  for weight in weights {
+  for at, weight in weights {
+    invariant largest >= 0.0 and (largest > 0.0) == any seen in weights[..at] { seen > 0.0 }
+
     if weight > largest { largest = weight }
   }
 
