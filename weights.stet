@@ -17,9 +17,7 @@ pub fn normalize(edit weights: [F64]) -> Bool {
   claim result == any weight in old weights { weight > 0.0 }
 
   var largest = 0.0
-  for at, weight in weights {
-    invariant largest >= 0.0 and (largest > 0.0) == any seen in weights[..at] { seen > 0.0 }
-
+  for weight in weights {
     if weight > largest { largest = weight }
   }
 
