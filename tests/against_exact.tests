@@ -2,6 +2,7 @@
 
 import math
 import pagerank { Builder, Graph, Outcome, Settings }
+import random
 import ./exact
 
 const node_count = 4
@@ -124,4 +125,17 @@ test "the bound is tight where the error only fades by the damping" (passes: Bud
   outcome = case.graph().rank(case.settings(), keyed(restart), keyed([:zero, :one, :zero, :zero]))
   case.check(outcome, values(restart))
   expect outcome.best_effort().error_bound.is_near(2.0 * (0.99).powi(passes), 1e-11)
+}
+
+test "the bound holds down to the rounding limit, with many blocks of links" (seed: u32) {
+  var rng = random.new(seed), links = List<(Node, Node, Weight)>()
+  for _ in 0..400 {
+    weight = rng.choice([Weight.one, :tenth, :seven, :faint]) else panic("there are four")
+    links.push((rng.below(node_count - 1), rng.below(node_count), weight))
+  }
+
+  case = Case { links, damping: each(Damping.half, :very_high), tolerance: :zero, budget: 300 }
+  outcome = case.graph().rank(case.settings())
+  expect outcome is :rounding_limit(_)
+  case.check(outcome, [1.0; node_count])
 }
