@@ -156,3 +156,9 @@ test "the top scores come highest first, and ties keep their order" {
   expect ranking.top(9).map(entry => entry.0) == ["high", "y", "x", "low"]
   expect ranking.top(0).is_empty()
 }
+
+test "a failure's message says what was wanted, and leaves out the key" {
+  expect "{BadWeight {}}" == "a link's weight has to be finite, and at least 0"
+  unknown: RankError<Text> = :unknown_restart_node("ann@example.com")
+  expect "{unknown}" == "a restart weight is for a node that isn't in the graph"
+}
