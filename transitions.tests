@@ -34,3 +34,16 @@ test "a hub's rounding doesn't grow with its links" {
   scores = List.filled_by(4097, node => if node == 0 { 1.0 } else { F64.epsilon() / 2.0 })
   expect moves.inflow(0, scores).is_near(math.exact_sum(scores), 16.0 * F64.epsilon())
 }
+
+test "no row is too short to be summed in blocks" {
+  // Only the 31 small scores that share a block with the large one may be lost.
+  count = each(33, 34, 64, 257)
+  moves = Transitions(count, List.filled_by(count, node => link(u32(node), 0, 1.0)))
+  scores = List.filled_by(count, node => if node == 0 { 1.0 } else { F64.epsilon() / 2.0 })
+  expect moves.inflow(0, scores) == 1.0 + F64(count - 32) * F64.epsilon() / 2.0
+}
+
+test "small scores at dead ends aren't lost beside a large one" {
+  scores = List.filled_by(4097, node => if node == 0 { 1.0 } else { F64.epsilon() / 2.0 })
+  expect Transitions(4097, []).stranded(scores) == 1.0 + 2048.0 * F64.epsilon()
+}

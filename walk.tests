@@ -40,3 +40,22 @@ test "a run that's out of passes says so, and its bound holds" {
   expect found.ending == :out_of_passes and found.passes == 1 and found.scores == [0.375, 0.625]
   expect true_error(found) <= found.error_bound and found.error_bound.is_near(0.25, 1e-13)
 }
+
+// A half, and then 4,096 scores that a plain sum would round away one by one.
+fn half_and_dust() -> List<F64> {
+  List.filled_by(4097, node => if node == 0 { 0.5 } else { F64.epsilon() / 4.0 })
+}
+
+test "small changes aren't lost beside a large one" {
+  var earlier = List.filled(4097, 0.0)
+  expect consume_distance(half_and_dust(), edit earlier) == 0.5 + 1024.0 * F64.epsilon()
+}
+
+test "small scores count toward the total that a pass divides by" {
+  // Each node links to itself, so only the division by the total brings the scores up to one.
+  links = List.filled_by(4097, node => Link { source: u32(node), target: u32(node), weight: 1.0 })
+  restart = List.filled_by(4097, node => if node == 0 { 1.0 } else { 0.0 })
+  var next = List.filled(4097, 0.0)
+  pass(Transitions(4097, links), restart, 0.5, half_and_dust(), edit next)
+  expect math.exact_sum(next).is_near(1.0, 2.0 * F64.epsilon())
+}

@@ -1,4 +1,4 @@
-// Ranks two graphs of a million nodes whose exact answers have a formula.
+// Ranks three graphs of a million nodes whose exact answers have a formula.
 import math
 import pagerank { Builder, Ranking, Settings }
 
@@ -11,6 +11,7 @@ const tolerance = 1e-12
 fn main() {
   check_star()
   check_ring()
+  check_no_links()
 }
 
 // Every node links to node 0, which is a dead end.
@@ -36,6 +37,16 @@ fn check_ring() {
 
   // The walkers who get all the way round are far too few for a float to hold.
   check(ranking, node => (1.0 - damping) * damping.pow(F64(node)))
+}
+
+// Every node is a dead end. Summing their scores plainly gives ten times the error that's stated.
+fn check_no_links() {
+  var builder = Builder<Int>.new()
+  for node in 0..node_count { builder.add_node(node) }
+  outcome = builder.build().rank(Settings { damping: 0.85, tolerance })
+  :converged(ranking) = outcome else panic("the graph with no links didn't converge")
+
+  check(ranking, _ => 1.0 / F64(node_count))
 }
 
 fn check(ranking: Ranking<Int>, exact: fn(Int) -> F64) {
