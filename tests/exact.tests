@@ -1,5 +1,5 @@
-// The exact answer for a small graph, in whole numbers of any size. It's written from the spec, and
-// shares nothing with the package: it solves the walk's equations, and never iterates or rounds.
+// Judges scores in whole numbers of any size. It's written from the spec, and shares nothing with
+// the package. `solve` solves a small graph's equations, and never iterates or rounds.
 
 import big { Integer }
 
@@ -50,6 +50,45 @@ pub fn Exact.is_within(self, bound: F64, scores: [F64]) -> Bool {
   distance.compare(scaled(bound, places).mul(@denominator)) <= 0
 }
 
+// Whether the scores are within `bound` of the exact answer, on a graph that's too large to solve.
+// A step shrinks their error by the damping, so if it moves them by m, their error is at most
+// m / (1 - damping). This may say no of scores that are within the bound, but never the reverse.
+pub fn vouches_for(
+  links: [(Int, Int, F64)],
+  restart: [F64],
+  damping: F64,
+  scores: [F64],
+  bound: F64,
+) -> Bool {
+  require scores.size == restart.size
+
+  // The step is worked out in units of 2^-places, and each quotient loses less than one of those.
+  places = binary_places(links.map(link => link.2) + restart + scores + [damping, bound]) + 64
+  lost = Integer.from_int(links.size + 2 * scores.size + 1)
+  (one, d) = (scaled(1.0, places), scaled(damping, places))
+  (x, r) = (scores.map(score => scaled(score, places)), restart.map(w => scaled(w, places)))
+
+  var outgoing = List.filled(x.size, zero()), arriving = List.filled(x.size, zero())
+  for (from, _, weight) in links { outgoing[from] = outgoing[from].add(scaled(weight, places)) }
+  for (from, to, weight) in links {
+    if weight == 0.0 { continue }
+    arriving[to] = arriving[to].add(share(x[from], scaled(weight, places), outgoing[from]))
+  }
+
+  stranded = total(List.filled_by(x.size, i => if outgoing[i].is_zero() { x[i] } else { zero() }))
+  (jumping, all_restarts) = (share(stranded, d, one).add(one.sub(d)), total(r))
+  moved = total(List.filled_by(x.size, i => {
+    share(arriving[i], d, one).add(share(jumping, r[i], all_restarts)).sub(x[i]).abs()
+  }))
+
+  moved.add(lost).mul(one).compare(scaled(bound, places).mul(one.sub(d))) <= 0
+}
+
+// Returns amount * part / whole, rounded down.
+fn share(amount: Integer, part: Integer, whole: Integer) -> Integer {
+  (amount.mul(part).div_rem_floor(whole) else panic("the whole is positive")).quotient
+}
+
 fn determinant(rows: [List<Integer>]) -> Integer {
   if rows.size == 1 { return rows[0][0] }
   var sum = zero()
@@ -89,4 +128,12 @@ test "the model agrees with a case that was solved by hand" {
 
   // Neither 2/5 nor 3/5 is a float, and the model can tell.
   expect exact.is_within(1e-16, [0.4, 0.6]) and not exact.is_within(1e-17, [0.4, 0.6])
+}
+
+test "scores are only vouched for within a bound that's true" {
+  // The error is 1/5, and a step moves the scores by 1/4.
+  expect vouches_for([(0, 1, 3.0)], [1.0, 1.0], 0.5, [0.5, 0.5], 0.5000001)
+  expect not vouches_for([(0, 1, 3.0)], [1.0, 1.0], 0.5, [0.5, 0.5], 0.4999999)
+  expect vouches_for([(0, 1, 3.0)], [1.0, 1.0], 0.5, [0.4, 0.6], 1e-15)
+  expect not vouches_for([(0, 1, 3.0)], [1.0, 1.0], 0.5, [0.4, 0.6], 1e-17)
 }

@@ -1,0 +1,82 @@
+// Checks the bound on generated graphs of up to 300 nodes, in shapes that four nodes can't take.
+
+import math
+import pagerank { Builder, Outcome, Settings }
+import random
+import ./exact
+
+type Shape = sparse | hubs | mostly_dead_ends | two_sides | ring_with_tails | chain
+
+type NodeCount = Int where 2 <= it <= 300
+
+data Sample { links: List<(Int, Int, F64)>, restart: List<F64>, start: List<F64>? }
+
+fn Sample.new(shape: Shape, count: NodeCount, seed: u32) -> Sample {
+  var rng = random.new(seed), links = List<(Int, Int, F64)>()
+  ring = 1 + rng.below(min(count, 12))
+  for node in 0..count {
+    targets: List<Int> = match shape {
+      :sparse => List.filled_by(rng.below(5), _ => rng.below(count))
+      :hubs => if node < 2 { List.filled_by(count, at => at) } else { [0, rng.below(2)] }
+      :mostly_dead_ends => if node % 16 == 0 { [rng.below(count)] } else { [] }
+      :two_sides => List.filled_by(3, _ => 2 * rng.below(count / 2) + 1 - node % 2)
+      :ring_with_tails => if node < ring { [(node + 1) % ring] } else { [rng.below(node)] }
+      :chain => if node + 1 < count { [node + 1] } else { [] }
+    }
+
+    for target in targets { links.push((node, target, weight(edit rng))) }
+  }
+
+  rng.shuffle(edit links)
+  restart = if rng.below(2) == 0 { List.filled(count, 1.0) } else { weights(edit rng, count) }
+  Sample { links, restart, start: if rng.below(2) == 0 { none } else { weights(edit rng, count) } }
+}
+
+// One weight in 32 is 0, and a quarter are spread over 120 powers of two.
+fn weight(edit rng: random.Rng) -> F64 {
+  if rng.below(32) == 0 { return 0.0 }
+  rng.float().ldexp(if rng.below(4) == 0 { rng.between(-60, 60) } else { 0 })
+}
+
+// About half of these are 0, but not all.
+fn weights(edit rng: random.Rng, count: Size) -> List<F64> {
+  var drawn = List.filled_by(count, _ => if rng.below(2) == 0 { 0.0 } else { weight(edit rng) })
+  drawn[rng.below(count)] = 1.0
+  drawn
+}
+
+fn keyed(values: [F64]) -> Map<Int, F64> {
+  Map.of_pairs(List.filled_by(values.size, node => (Int(node), values[node])))
+}
+
+// Ranks the sample, and expects its scores to be all that a result promises.
+fn Sample.checked_rank(self, settings: Settings) -> Outcome<Int> {
+  var builder = Builder<Int>.new()
+  for node in 0..@restart.size { builder.add_node(node) }
+  for (source, target, amount) in @links { builder.add_link(source, target, amount) }
+  start = @start.map(earlier => keyed(earlier))
+  outcome = builder.build().rank(settings, keyed(@restart), start)
+
+  ranking = outcome.best_effort()
+  scores = ranking.scores.values()
+  expect exact.vouches_for(@links, @restart, settings.damping, scores, ranking.error_bound)
+  expect scores.all(score => score >= 0.0) and math.exact_sum(scores).is_near(1.0, 1e-14)
+  outcome
+}
+
+type Budget = Int where 1 <= it <= 100
+
+test "the bound holds wherever the budget ends" (
+  shape: Shape,
+  count: NodeCount,
+  seed: u32,
+  max_passes: Budget,
+) {
+  damping = [0.3, 0.85, 0.999, 0.9999999999999999][seed % 4]
+  _ = Sample(shape, count, seed).checked_rank(Settings { damping, tolerance: 0.0, max_passes })
+}
+
+test "the bound holds at the rounding limit" (shape: Shape, count: NodeCount, seed: u32) {
+  settings = Settings { damping: [0.5, 0.85][seed % 2], tolerance: 0.0 }
+  expect Sample(shape, count, seed).checked_rank(settings) is :rounding_limit(_)
+}
