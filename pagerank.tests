@@ -149,6 +149,24 @@ test "a tolerance that rounding just allows is met" {
   expect graph_of(seesaw).rank(Settings { tolerance: 1e-13 }) is :converged(_)
 }
 
+// At these dampings, rounding keeps the seesaw swinging for ever, unless the run steadies it.
+test "a seesaw comes to rest at the rounding limit" {
+  settings = Settings { damping: each(0.99, 0.999), tolerance: 0.0, max_passes: 5_000_000 }
+  expect graph_of(seesaw).rank(settings) is :rounding_limit(ranking)
+    and F64(ranking.passes) < 35.0 / (1.0 - settings.damping)
+    and ranking.error_bound < 2.0 * 1.43e-14 / (1.0 - settings.damping)
+}
+
+test "a seesaw meets the default tolerance at a damping of 0.9999" {
+  ranking = converged(graph_of(seesaw).rank(Settings { damping: 0.9999, max_passes: 5_000_000 }))
+  expect ranking.passes < 350_000
+
+  // c only gets its restarts, and a = c + d (b + c), where b = c + d a.
+  (d, c) = (0.9999, (1.0 - 0.9999) / 3.0)
+  a = (1.0 + 2.0 * d) / (3.0 * (1.0 + d))
+  expect ranking.is_near([a, c + d * a, c])
+}
+
 test "the top scores come highest first, and ties keep their order" {
   scores = keyed([("low", 0.1), ("y", 0.2), ("high", 0.5), ("x", 0.2)])
   ranking = Ranking { scores, error_bound: 0.0, passes: 1 }

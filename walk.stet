@@ -2,6 +2,7 @@
 
 import math
 import ./bound { error_bound }
+import ./circling { Stretch, has_stalled }
 import ./transitions { Transitions }
 
 pub data Settings {
@@ -31,6 +32,7 @@ pub fn run(moves: Transitions, restart: [F64], take start: List<F64>, settings: 
   }
 
   var scores = take start, next = List.filled(restart.size, 0.0), passes = 0
+  var earlier_change = F64.infinity(), stretch: Stretch? = none
   loop {
     decreases settings.max_passes - passes
 
@@ -40,8 +42,18 @@ pub fn run(moves: Transitions, restart: [F64], take start: List<F64>, settings: 
     change = consume_distance(scores, edit next)
 
     bound = error_bound(settings.damping, change)
-    ending = reason_to_stop(settings, passes, bound) else continue
-    return Run { scores, error_bound: bound, passes, ending }
+    if reason_to_stop(settings, passes, bound) is some(ending) {
+      return Run { scores, error_bound: bound, passes, ending }
+    }
+
+    // This has to come after the return, since the bound is only for the scores that the pass gave.
+    if edit stretch is some(current) {
+      current.steady(edit scores, change)
+    } else if has_stalled(settings.damping, earlier_change, change) {
+      stretch = Stretch(scores)
+    }
+
+    earlier_change = change
   }
 }
 

@@ -59,3 +59,13 @@ test "small scores count toward the total that a pass divides by" {
   pass(Transitions(4097, links), restart, 0.5, half_and_dust(), edit next)
   expect math.exact_sum(next).is_near(1.0, 2.0 * F64.epsilon())
 }
+
+// Node 0 gets all the restarts, and each node links to the next.
+test "scores that go round a ring come to rest, however long it is" {
+  (size, damping) = (each(2, 3, 7, 64, 101), 0.999)
+  links =
+    List.filled_by(size, at => Link { source: u32(at), target: u32((at + 1) % size), weight: 1.0 })
+  restart = List.filled_by(size, node => if node == 0 { 1.0 } else { 0.0 })
+  settings = Settings { damping, tolerance: 0.0, max_passes: 35_000 }
+  expect run(Transitions(size, links), restart, restart, settings).ending == :rounding_limit
+}

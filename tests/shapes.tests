@@ -80,3 +80,30 @@ test "the bound holds at the rounding limit" (shape: Shape, count: NodeCount, se
   settings = Settings { damping: [0.5, 0.85][seed % 2], tolerance: 0.0 }
   expect Sample(shape, count, seed).checked_rank(settings) is :rounding_limit(_)
 }
+
+type SmallCount = Int where 2 <= it <= 40
+
+// Exact arithmetic would take up to 33 / (1 - damping) passes to get that far.
+fn patient(damping: F64, tolerance: F64) -> Settings {
+  Settings { damping, tolerance, max_passes: (40.0 / (1.0 - damping)).to_int_clamped() }
+}
+
+test "at a high damping, a tolerance of 0 ends at the rounding limit" (
+  shape: Shape,
+  count: SmallCount,
+  seed: u32,
+) {
+  damping = [0.99, 0.997, 0.999][seed % 3]
+  expect Sample(shape, count, seed).checked_rank(patient(damping, 0.0)) is :rounding_limit(ranking)
+    and ranking.error_bound <= 2.0 * 1.43e-14 / (1.0 - damping)
+}
+
+test "at a high damping, a tolerance of twice the rounding limit is met" (
+  shape: Shape,
+  count: SmallCount,
+  seed: u32,
+) {
+  damping = [0.99, 0.997, 0.999][seed % 3]
+  settings = patient(damping, 2.0 * 1.43e-14 / (1.0 - damping))
+  expect Sample(shape, count, seed).checked_rank(settings) is :converged(_)
+}

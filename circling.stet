@@ -1,0 +1,56 @@
+// Brings scores to rest when rounding keeps them going round in circles.
+//
+// If walkers go round a cycle, so does any error, and it only fades by the damping d. Once that
+// takes away no more than a pass's rounding e adds, the scores stop getting closer. Each pass may
+// then change them by about e / (1 - d), which leaves the bound far above its rounding limit.
+//
+// Their mean is much steadier. A step of the walk is linear, so it moves the mean of n passes'
+// scores by the mean of their moves. Those cancel, apart from rounding and the n-th part of how far
+// the scores got in all. Nothing says how long a cycle is, so each stretch of passes that's
+// averaged is twice as long as the last.
+//
+// The bound doesn't rest on any of this. A mean is only a start for the next pass, like a warm one.
+
+import ./weights { normalize }
+
+// Whether a pass's change has shrunk by less than half of what it would in exact arithmetic.
+pub fn has_stalled(damping: F64, earlier_change: F64, change: F64) -> Bool {
+  change >= earlier_change * (1.0 + damping) / 2.0
+}
+
+// The scores of some passes in a row.
+pub type Stretch {
+  // The scores before the first pass.
+  origin: List<F64>,
+  // The sum of each pass's scores less the origin. These are small, so they add up accurately.
+  offsets: List<F64>,
+  passes: Int,
+  length: Int,
+}
+
+pub fn Stretch.new(origin: [F64], length: Int = 2) -> Stretch {
+  Stretch { origin, offsets: List.filled(origin.size, 0.0), passes: 0, length }
+}
+
+// Takes in a pass's scores and its change. At the end of the stretch, it replaces the scores with
+// the mean if that's steadier, and starts the next stretch.
+pub fn Stretch.steady(edit self, edit scores: List<F64>, change: F64) {
+  var travelled = 0.0
+  for node, score in scores {
+    @offsets[node] += score - @origin[node]
+    travelled += (score - @origin[node]).abs()
+  }
+
+  @passes += 1
+  if @passes < @length { return }
+
+  // Scores that are still heading somewhere would only be set back by their mean.
+  if travelled / F64(@passes) < change / 2.0 and @mean() is some(mean) { scores = mean }
+  self = Stretch(scores, 2 * @length)
+}
+
+fn Stretch.mean(self) -> List<F64>? {
+  var mean = copy @origin
+  for node, offset in @offsets { mean[node] = max(mean[node] + offset / F64(@passes), 0.0) }
+  if normalize(edit mean) { mean } else { none }
+}
