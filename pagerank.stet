@@ -6,7 +6,6 @@
 
 pub module
 
-import ./bound
 import ./transitions { Link, Transitions }
 import ./walk
 import ./weights { is_weight, normalize }
@@ -134,7 +133,7 @@ pub fn Graph.rank(
       :rounding_limit(found) => {
         not found.error_bound <= settings.tolerance
           and found.passes < settings.max_passes
-          and settings.tolerance < bound.error_bound(settings.damping, 0.0)
+          and walk.is_at_limit(settings, found.error_bound)
       }
     }
   }

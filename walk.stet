@@ -28,13 +28,25 @@ pub fn run(moves: Transitions, restart: [F64], take start: List<F64>, settings: 
   claim (result.ending is :converged) == (result.error_bound <= settings.tolerance)
   claim if result.ending is :out_of_passes { result.passes == settings.max_passes }
   claim if result.ending is :rounding_limit {
-    result.passes < settings.max_passes and settings.tolerance < error_bound(settings.damping, 0.0)
+    result.passes < settings.max_passes and is_at_limit(settings, result.error_bound)
+  }
+
+  // It counts every pass, and states the last one's bound.
+  claim pass.calls.size == result.passes
+  claim last consume_distance returned change
+    and identical(result.error_bound, error_bound(settings.damping, change))
+
+  // It never goes on from a pass that met the tolerance or reached the rounding limit.
+  claim before pass(_, _, _, _, _) {
+    every consume_distance(_, _) returned change { is_unfinished(settings, change) }
   }
 
   var scores = take start, next = List.filled(restart.size, 0.0), passes = 0
   var earlier_change = F64.infinity(), stretch: Stretch? = none
   loop {
     decreases settings.max_passes - passes
+    invariant pass.calls.size == passes
+    invariant every consume_distance(_, _) returned change { is_unfinished(settings, change) }
 
     pass(moves, restart, settings.damping, scores, edit next)
     passes += 1
@@ -86,4 +98,17 @@ fn consume_distance(scores: [F64], edit earlier: [F64]) -> F64 {
 
   for node, score in scores { earlier[node] = (score - earlier[node]).abs() }
   math.exact_sum(earlier)
+}
+
+// The claims above use these definitions.
+
+// No pass could meet the tolerance, and this bound is within twice the best that one could give.
+pub spec fn is_at_limit(settings: Settings, bound: F64) -> Bool {
+  limit = error_bound(settings.damping, 0.0)
+  settings.tolerance < limit and bound <= 2.0 * limit
+}
+
+spec fn is_unfinished(settings: Settings, change: F64) -> Bool {
+  bound = error_bound(settings.damping, change)
+  not bound <= settings.tolerance and not is_at_limit(settings, bound)
 }
