@@ -11,6 +11,7 @@
 //
 // The bound doesn't rest on any of this. A mean is only a start for the next pass, like a warm one.
 
+import cost
 import ./weights { normalize }
 
 // Whether a pass's change has shrunk by less than half of what it would in exact arithmetic.
@@ -27,6 +28,9 @@ pub type Stretch {
   passes: Int,
   length: Int,
 }
+  claim @offsets.size == @origin.size
+
+pub spec fn Stretch.node_count(self) -> Int { @origin.size }
 
 pub fn Stretch.new(origin: [F64], length: Int = 2) -> Stretch {
   Stretch { origin, offsets: List.filled(origin.size, 0.0), passes: 0, length }
@@ -35,6 +39,11 @@ pub fn Stretch.new(origin: [F64], length: Int = 2) -> Stretch {
 // Takes in a pass's scores and its change. At the end of the stretch, it replaces the scores with
 // the mean if that's steadier, and starts the next stretch.
 pub fn Stretch.steady(edit self, edit scores: List<F64>, change: F64) {
+  proved require scores.size == @node_count()
+
+  claim scores.size == old scores.size and @node_count() == scores.size
+  claim cost.steps() <= 120 * scores.size + 1100
+
   var travelled = 0.0
   for node, score in scores {
     @offsets[node] += score - @origin[node]

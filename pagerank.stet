@@ -15,6 +15,7 @@ pub type Builder<K: Key + Copy + Owned> { nodes: Set<K>, links: List<Link> }
 
 // A graph that's ready to be ranked any number of times.
 pub type Graph<K: Key + Copy + Owned> { nodes: Set<K>, moves: Transitions }
+  claim @moves.node_count() == @nodes.size
 
 // The damping, the tolerance and the budget of passes.
 pub type Settings = walk.Settings
@@ -98,6 +99,7 @@ fn Builder.number_of(edit self, key: K) -> u32 {
 // Takes time in proportion to the nodes and links.
 pub fn Builder.build(take self) -> Graph<K> {
   claim identical(result.nodes, old @nodes)
+  claim result.moves.link_count() == old @links.size
 
   moves = Transitions(@nodes.size, @links)
   Graph { nodes: take @nodes, moves }

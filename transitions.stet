@@ -1,5 +1,6 @@
 // The links between numbered nodes, arranged so that a pass can read them in order.
 
+import cost
 import math
 import ./weights { normalize }
 
@@ -12,6 +13,11 @@ pub data Link { source: u32, target: u32, weight: F64 }
 
 // A sparse matrix. Row i is the part of both lists from starts[i] up to starts[i + 1].
 type Rows { starts: List<Size>, columns: List<u32>, values: List<F64> }
+  claim @starts.size > 0 and @columns.size == @values.size
+  claim @starts[0] == 0 and @starts[@starts.size - 1] == @columns.size
+  claim every j in 0..@starts.size {
+    every i in 0..j { @starts[i] <= @starts[j] }
+  }
 
 pub type Transitions {
   // A node's row has the nodes that link to it, and the chance that a walker there takes that link.
@@ -19,11 +25,25 @@ pub type Transitions {
   // The nodes that have no outgoing link of positive weight.
   dead_ends: List<u32>,
 }
+  claim @dead_ends.size < @incoming.starts.size
+
+pub spec fn Transitions.node_count(self) -> Int { @incoming.starts.size - 1 }
+
+pub spec fn Transitions.link_count(self) -> Int { @incoming.columns.size }
+
+// How many links lead to the nodes before this one.
+pub spec fn Transitions.links_before(self, node: Int) -> Int { @incoming.starts.get(node) else 0 }
 
 // Every link has to have a valid weight, and both its ends below node_count.
 pub fn Transitions.new(node_count: Size, links: [Link]) -> Transitions {
+  claim result.node_count() == node_count and result.link_count() == links.size
+  claim cost.steps() <= 2000 * node_count + 200 * links.size + 100
+
   var outgoing = Rows.by_source(node_count, links), dead_ends = List<u32>()
   for node in 0..node_count {
+    invariant cost.steps()
+      <= 20 * node_count + 5 * links.size + 1100 * node + 110 * outgoing.starts[node] + 50
+
     (from, to) = (outgoing.starts[node], outgoing.starts[node + 1])
     if not normalize(edit outgoing.values[from..to]) { dead_ends.push(u32(node)) }
   }
@@ -33,6 +53,8 @@ pub fn Transitions.new(node_count: Size, links: [Link]) -> Transitions {
 
 // Returns how much of the scores would arrive at a node if every walker followed a link.
 pub inline fn Transitions.inflow(self, node: Size, scores: [F64]) -> F64 {
+  claim cost.steps() <= 8 * (@links_before(node + 1) - @links_before(node)) + 5
+
   (from, to) = (@incoming.starts[node], @incoming.starts[node + 1])
   if to - from <= block_size { return @incoming.plain_dot(from, to, scores) }
   @incoming.blocked_dot(from, to, scores)
@@ -40,12 +62,16 @@ pub inline fn Transitions.inflow(self, node: Size, scores: [F64]) -> F64 {
 
 // Returns how much of the scores is at dead ends, rounded once.
 pub fn Transitions.stranded(self, scores: [F64]) -> F64 {
+  claim cost.steps() <= 40 * @node_count() + 100
+
   var total = math.ExactSum.new()
   for node in @dead_ends { total.add(scores[node]) }
   total.value()
 }
 
 inline fn Rows.plain_dot(self, from: Size, to: Size, scores: [F64]) -> F64 {
+  claim cost.steps() <= to - from + 5
+
   values = @values[from..to]
   var sum = 0.0
   for at, column in @columns[from..to] { sum += values[at] * scores[column] }
@@ -53,6 +79,9 @@ inline fn Rows.plain_dot(self, from: Size, to: Size, scores: [F64]) -> F64 {
 }
 
 fn Rows.blocked_dot(self, from: Size, to: Size, scores: [F64]) -> F64 {
+  proved require from <= to
+  claim cost.steps() <= 4 * (to - from) + 100
+
   var total = math.ExactSum.new()
   for block in from..to by block_size {
     total.add(@plain_dot(block, min(block + block_size, to), scores))
@@ -62,15 +91,23 @@ fn Rows.blocked_dot(self, from: Size, to: Size, scores: [F64]) -> F64 {
 }
 
 fn Rows.by_source(node_count: Size, links: [Link]) -> Rows {
+  claim result.starts.size == node_count + 1 and result.columns.size == links.size
+  claim cost.steps() <= 10 * node_count + 5 * links.size + 20
+
   var rows = Rows.with_room(node_count, links, link => link.source), next = copy rows.starts
   for link in links { rows.place(edit next[link.source], link.target, link.weight) }
   rows
 }
 
 fn Rows.transposed(self) -> Rows {
+  claim result.starts.size == @starts.size and result.columns.size == @columns.size
+  claim cost.steps() <= 10 * @starts.size + 5 * @columns.size + 20
+
   node_count = @starts.size - 1
   var rows = Rows.with_room(node_count, @columns, column => column), next = copy rows.starts
   for node in 0..node_count {
+    invariant cost.steps() <= 4 * @starts.size + 2 * @columns.size + node + @starts[node] + 10
+
     for at in @starts[node]..@starts[node + 1] {
       rows.place(edit next[@columns[at]], u32(node), @values[at])
     }
@@ -81,9 +118,32 @@ fn Rows.transposed(self) -> Rows {
 
 // Returns blank rows that have a place for each item. This is the first half of a counting sort.
 fn Rows.with_room<T>(row_count: Size, items: [T], row_of: fn(T) -> u32) -> Rows {
+  claim result.starts.size == row_count + 1 and result.columns.size == items.size
+  claim cost.steps() <= 2 * row_count + 2 * items.size + 2
+  claim every row in 0..=row_count {
+    result.starts[row] == items.count(item => row_of(item) < row)
+  }
+
   var starts = List<Size>.filled(row_count + 1, 0)
-  for item in items { starts[Int(row_of(item)) + 1] += 1 }
-  for row in 0..row_count { starts[row + 1] += starts[row] }
+  for at, item in items {
+    invariant every row in 0..=row_count {
+      starts[row] == items[..at].count(other => row_of(other) == row - 1)
+    }
+
+    invariant every other in items[..at] { row_of(other) < row_count }
+
+    starts[Int(row_of(item)) + 1] += 1
+  }
+
+  for row in 0..row_count {
+    invariant every done in 0..=row { starts[done] == items.count(item => row_of(item) < done) }
+    invariant every later in row + 1..=row_count {
+      starts[later] == items.count(item => row_of(item) == later - 1)
+    }
+
+    starts[row + 1] += starts[row]
+  }
+
   Rows { starts, columns: List.filled(items.size, u32(0)), values: List.filled(items.size, 0.0) }
 }
 

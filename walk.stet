@@ -1,5 +1,6 @@
 // Power iteration over numbered nodes.
 
+import cost
 import math
 import ./bound { error_bound }
 import ./circling { Stretch, has_stalled }
@@ -21,6 +22,7 @@ pub data Run { scores: List<F64>, error_bound: F64, passes: Int, ending: Ending 
 // The settings have to be valid, and `restart` and `start` have to come from `normalize`.
 pub fn run(moves: Transitions, restart: [F64], take start: List<F64>, settings: Settings) -> Run {
   require restart.size == start.size, settings.max_passes >= 1
+  proved require restart.size == moves.node_count()
 
   claim terminates
   claim result.scores.size == restart.size
@@ -30,6 +32,9 @@ pub fn run(moves: Transitions, restart: [F64], take start: List<F64>, settings: 
   claim if result.ending is :rounding_limit {
     result.passes < settings.max_passes and is_at_limit(settings, result.error_bound)
   }
+
+  // Each pass, with all that's done between it and the next, is linear in the nodes and links.
+  claim cost.steps() <= (result.passes + 1) * steps_per_pass(moves)
 
   // It counts every pass, and states the last one's bound.
   claim pass.calls.size == result.passes
@@ -45,6 +50,8 @@ pub fn run(moves: Transitions, restart: [F64], take start: List<F64>, settings: 
   var earlier_change = F64.infinity(), stretch: Stretch? = none
   loop {
     decreases settings.max_passes - passes
+    invariant cost.steps() <= (passes + 1) * steps_per_pass(moves)
+    invariant if stretch is some(current) { current.node_count() == scores.size }
     invariant pass.calls.size == passes
     invariant every consume_distance(_, _) returned change { is_unfinished(settings, change) }
 
@@ -83,11 +90,16 @@ fn reason_to_stop(settings: Settings, passes: Int, bound: F64) -> Ending? {
 // roundings here, so a change to this arithmetic needs a recount.
 fn pass(moves: Transitions, restart: [F64], damping: F64, scores: [F64], edit next: [F64]) {
   require scores.size == restart.size, next.size == restart.size
+  proved require restart.size == moves.node_count()
+
+  claim cost.steps() <= 150 * moves.node_count() + 8 * moves.link_count() + 1200
 
   // Dividing by the total keeps its rounding from building up over many passes.
   follow = damping / math.exact_sum(scores)
   jump = follow * moves.stranded(scores) + (1.0 - damping)
   for node in 0..next.size {
+    invariant cost.steps() <= 140 * next.size + 10 * node + 8 * moves.links_before(node) + 1200
+
     next[node] = follow * moves.inflow(node, scores) + jump * restart[node]
   }
 }
@@ -96,11 +108,17 @@ fn pass(moves: Transitions, restart: [F64], damping: F64, scores: [F64], edit ne
 fn consume_distance(scores: [F64], edit earlier: [F64]) -> F64 {
   require earlier.size == scores.size
 
+  claim cost.steps() <= 110 * scores.size + 1000
+
   for node, score in scores { earlier[node] = (score - earlier[node]).abs() }
   math.exact_sum(earlier)
 }
 
 // The claims above use these definitions.
+
+spec fn steps_per_pass(moves: Transitions) -> Int {
+  400 * moves.node_count() + 8 * moves.link_count() + 4000
+}
 
 // No pass could meet the tolerance, and this bound is within twice the best that one could give.
 pub spec fn is_at_limit(settings: Settings, bound: F64) -> Bool {

@@ -1,5 +1,6 @@
 // Turns weights into probabilities. Links, restarts and warm starts all go through here.
 
+import cost
 import math
 
 pub fn is_weight(x: F64) -> Bool {
@@ -15,6 +16,7 @@ pub fn is_weight(x: F64) -> Bool {
 // its numerator, two in its denominator, and the division. The error bound counts on that.
 pub fn normalize(edit weights: [F64]) -> Bool {
   claim result == any weight in old weights { weight > 0.0 }
+  claim cost.steps() <= 110 * weights.size + 1000
 
   var largest = 0.0
   for weight in weights {
