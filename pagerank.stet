@@ -99,7 +99,7 @@ fn Builder.number_of(edit self, key: K) -> u32 {
 // Takes time in proportion to the nodes and links.
 pub fn Builder.build(take self) -> Graph<K> {
   claim identical(result.nodes, old @nodes)
-  claim result.moves.link_count() == old @links.size
+  claim identical(result.moves.links, old @links)
 
   moves = Transitions(@nodes.size, @links)
   Graph { nodes: take @nodes, moves }

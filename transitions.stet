@@ -24,36 +24,94 @@ pub type Transitions {
   incoming: Rows,
   // The nodes that have no outgoing link of positive weight.
   dead_ends: List<u32>,
+  // The links that these were made from.
+  pub readonly links: ProofOnly<List<Link>>,
 }
-  claim @dead_ends.size < @incoming.starts.size
+  claim @incoming.columns.size == @links.size
+  claim @dead_ends.size <= @node_count()
+  claim @dead_ends.map(node => Int(node)) == dead_ends_of(@links, @node_count())
+  claim every node in 0..@node_count() {
+    if not leads_to(@links, node) { @incoming.starts[node] == @incoming.starts[node + 1] }
+  }
 
 pub spec fn Transitions.node_count(self) -> Int { @incoming.starts.size - 1 }
 
-pub spec fn Transitions.link_count(self) -> Int { @incoming.columns.size }
+pub spec fn Transitions.link_count(self) -> Int { @links.size }
+
+spec fn is_dead_end(links: [Link], node: Int) -> Bool {
+  not any link in links { link.source == node and link.weight > 0.0 }
+}
+
+spec fn dead_ends_of(links: [Link], node_count: Int) -> [Int] {
+  range_list(0, node_count).filter(node => is_dead_end(links, node))
+}
+
+pub spec fn leads_to(links: [Link], node: Int) -> Bool {
+  any link in links { link.target == node }
+}
+
+// The scores of these nodes, added up with no rounding.
+spec fn exact_total(nodes: [Int], scores: [F64]) -> math.ExactSum {
+  node = nodes.last() else return math.ExactSum.new()
+  var total = exact_total(nodes[..nodes.size - 1], scores)
+  total.add(scores.get(node) else 0.0)
+  total
+}
+
+spec fn links_from(links: [Link], node: Int) -> [Link] { links.filter(link => link.source == node) }
+
+// Whether these links' targets and weights are stored in order, starting at `from`.
+spec fn Rows.holds(self, from: Int, links: [Link]) -> Bool {
+  0 <= from and from + links.size <= @columns.size and every at in from..from + links.size {
+    @columns[at] == links[at - from].target and identical(@values[at], links[at - from].weight)
+  }
+}
 
 // How many links lead to the nodes before this one.
 pub spec fn Transitions.links_before(self, node: Int) -> Int { @incoming.starts.get(node) else 0 }
 
 // Every link has to have a valid weight, and both its ends below node_count.
 pub fn Transitions.new(node_count: Size, links: [Link]) -> Transitions {
-  claim result.node_count() == node_count and result.link_count() == links.size
+  claim result.node_count() == node_count and identical(result.links, links)
   claim cost.steps() <= 2000 * node_count + 200 * links.size + 100
 
   var outgoing = Rows.by_source(node_count, links), dead_ends = List<u32>()
+  spec unscaled = outgoing
   for node in 0..node_count {
+    invariant outgoing.starts == unscaled.starts and outgoing.columns == unscaled.columns
+    invariant every at in outgoing.starts[node]..links.size {
+      identical(outgoing.values[at], unscaled.values[at])
+    }
+
+    invariant dead_ends.size <= node
+    invariant dead_ends.map(end => Int(end)) == dead_ends_of(links, node)
+
     invariant cost.steps()
       <= 20 * node_count + 5 * links.size + 1100 * node + 110 * outgoing.starts[node] + 50
 
     (from, to) = (outgoing.starts[node], outgoing.starts[node + 1])
+    prove unscaled.holds(from, links_from(links, node))
+    prove to == from + links_from(links, node).size
+    prove is_dead_end(links, node) == not any link in links_from(links, node) { link.weight > 0.0 }
+    prove every at, link in links_from(links, node) {
+      identical(outgoing.values[from + at], link.weight)
+    }
+
+    prove is_dead_end(links, node) == not any weight in outgoing.values[from..to] { weight > 0.0 }
     if not normalize(edit outgoing.values[from..to]) { dead_ends.push(u32(node)) }
   }
 
-  Transitions { incoming: outgoing.transposed(), dead_ends }
+  prove every node in 0..=node_count {
+    every at in 0..unscaled.starts[node] { leads_to(links, unscaled.columns[at]) }
+  }
+
+  Transitions { incoming: outgoing.transposed(), dead_ends, links: proof_only(links) }
 }
 
 // Returns how much of the scores would arrive at a node if every walker followed a link.
 pub inline fn Transitions.inflow(self, node: Size, scores: [F64]) -> F64 {
   claim cost.steps() <= 8 * (@links_before(node + 1) - @links_before(node)) + 5
+  claim if not leads_to(@links, node) { identical(result, 0.0) }
 
   (from, to) = (@incoming.starts[node], @incoming.starts[node + 1])
   if to - from <= block_size { return @incoming.plain_dot(from, to, scores) }
@@ -63,9 +121,15 @@ pub inline fn Transitions.inflow(self, node: Size, scores: [F64]) -> F64 {
 // Returns how much of the scores is at dead ends, rounded once.
 pub fn Transitions.stranded(self, scores: [F64]) -> F64 {
   claim cost.steps() <= 40 * @node_count() + 100
+  claim identical(result, exact_total(dead_ends_of(@links, @node_count()), scores).value())
 
   var total = math.ExactSum.new()
-  for node in @dead_ends { total.add(scores[node]) }
+  for at, node in @dead_ends {
+    invariant identical(total, exact_total(dead_ends_of(@links, @node_count())[..at], scores))
+
+    total.add(scores[node])
+  }
+
   total.value()
 }
 
@@ -93,15 +157,48 @@ fn Rows.blocked_dot(self, from: Size, to: Size, scores: [F64]) -> F64 {
 fn Rows.by_source(node_count: Size, links: [Link]) -> Rows {
   claim result.starts.size == node_count + 1 and result.columns.size == links.size
   claim cost.steps() <= 10 * node_count + 5 * links.size + 20
+  claim every node in 0..node_count {
+    result.starts[node + 1] == result.starts[node] + links_from(links, node).size
+      and result.holds(result.starts[node], links_from(links, node))
+  }
 
   var rows = Rows.with_room(node_count, links, link => link.source), next = copy rows.starts
-  for link in links { rows.place(edit next[link.source], link.target, link.weight) }
+  spec starts = rows.starts
+  prove every node in 0..node_count {
+    starts[node + 1] == starts[node] + links_from(links, node).size
+  }
+
+  for at, link in links {
+    invariant rows.starts == starts and next.size == starts.size
+    invariant every node in 0..node_count {
+      next[node] == starts[node] + links_from(links[..at], node).size
+    }
+
+    invariant every node in 0..node_count {
+      rows.holds(starts[node], links_from(links[..at], node))
+    }
+
+    prove every node in 0..node_count { next[node] <= starts[node + 1] }
+    prove link.source < node_count and next[link.source] < starts[link.source + 1]
+    prove every node in 0..node_count {
+      identical(
+        links_from(links[..at + 1], node),
+        links_from(links[..at], node) + if link.source == node { [link] } else { [] },
+      )
+    }
+
+    rows.place(edit next[link.source], link.target, link.weight)
+  }
+
   rows
 }
 
 fn Rows.transposed(self) -> Rows {
   claim result.starts.size == @starts.size and result.columns.size == @columns.size
   claim cost.steps() <= 10 * @starts.size + 5 * @columns.size + 20
+  claim every row in 0..@starts.size - 1 {
+    result.starts[row + 1] == result.starts[row] + @columns.count(column => column == row)
+  }
 
   node_count = @starts.size - 1
   var rows = Rows.with_room(node_count, @columns, column => column), next = copy rows.starts
@@ -120,6 +217,7 @@ fn Rows.transposed(self) -> Rows {
 fn Rows.with_room<T>(row_count: Size, items: [T], row_of: fn(T) -> u32) -> Rows {
   claim result.starts.size == row_count + 1 and result.columns.size == items.size
   claim cost.steps() <= 2 * row_count + 2 * items.size + 2
+  claim every item in items { row_of(item) < row_count }
   claim every row in 0..=row_count {
     result.starts[row] == items.count(item => row_of(item) < row)
   }

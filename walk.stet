@@ -4,7 +4,7 @@ import cost
 import math
 import ./bound { error_bound }
 import ./circling { Stretch, has_stalled }
-import ./transitions { Transitions }
+import ./transitions { Transitions, leads_to }
 
 pub data Settings {
   // The chance that a walker follows a link and doesn't restart. It's at least 0, and below 1.
@@ -35,6 +35,8 @@ pub fn run(moves: Transitions, restart: [F64], take start: List<F64>, settings: 
 
   // Each pass, with all that's done between it and the next, is linear in the nodes and links.
   claim cost.steps() <= (result.passes + 1) * steps_per_pass(moves)
+
+  claim shuns_outsiders(moves, restart, result.scores)
 
   // It counts every pass, and states the last one's bound.
   claim pass.calls.size == result.passes
@@ -94,11 +96,27 @@ fn pass(moves: Transitions, restart: [F64], damping: F64, scores: [F64], edit ne
 
   claim cost.steps() <= 150 * moves.node_count() + 8 * moves.link_count() + 1200
 
+  // The walkers at dead ends are shared out with those who restart, by the same weights.
+  spec following = damping / math.exact_sum(scores)
+  spec jumping = following * moves.stranded(scores) + (1.0 - damping)
+  claim every node in 0..next.size {
+    identical(next[node], following * moves.inflow(node, scores) + jumping * restart[node])
+  }
+
+  claim shuns_outsiders(moves, restart, next)
+
   // Dividing by the total keeps its rounding from building up over many passes.
   follow = damping / math.exact_sum(scores)
   jump = follow * moves.stranded(scores) + (1.0 - damping)
   for node in 0..next.size {
     invariant cost.steps() <= 140 * next.size + 10 * node + 8 * moves.links_before(node) + 1200
+    invariant every done in 0..node {
+      identical(next[done], follow * moves.inflow(done, scores) + jump * restart[done])
+    }
+
+    invariant shuns_outsiders(moves, restart[..node], next[..node])
+
+    proof nothing_from_nothing(follow, jump, restart[node])
 
     next[node] = follow * moves.inflow(node, scores) + jump * restart[node]
   }
@@ -116,6 +134,13 @@ fn consume_distance(scores: [F64], edit earlier: [F64]) -> F64 {
 
 // The claims above use these definitions.
 
+// Nobody gets to a node that has no restart weight, and that no link leads to.
+pub spec fn shuns_outsiders(moves: Transitions, restart: [F64], scores: [F64]) -> Bool {
+  scores.size == restart.size and every node in 0..restart.size {
+    if restart[node] == 0.0 and not leads_to(moves.links, node) { not scores[node] > 0.0 }
+  }
+}
+
 spec fn steps_per_pass(moves: Transitions) -> Int {
   400 * moves.node_count() + 8 * moves.link_count() + 4000
 }
@@ -129,4 +154,8 @@ pub spec fn is_at_limit(settings: Settings, bound: F64) -> Bool {
 spec fn is_unfinished(settings: Settings, change: F64) -> Bool {
   bound = error_bound(settings.damping, change)
   not bound <= settings.tolerance and not is_at_limit(settings, bound)
+}
+
+proof fn nothing_from_nothing(follow: F64, jump: F64, weight: F64) {
+  claim if weight == 0.0 { not follow * 0.0 + jump * weight > 0.0 }
 }
