@@ -12,7 +12,7 @@
 // The bound doesn't rest on any of this. A mean is only a start for the next pass, like a warm one.
 
 import cost
-import ./weights { normalize }
+import ./weights { none_negative, normalize }
 
 // Whether a pass's change has shrunk by less than half of what it would in exact arithmetic.
 pub fn has_stalled(damping: F64, earlier_change: F64, change: F64) -> Bool {
@@ -42,6 +42,7 @@ pub fn Stretch.steady(edit self, edit scores: List<F64>, change: F64) {
   proved require scores.size == @node_count()
 
   claim scores.size == old scores.size and @node_count() == scores.size
+  claim if none_negative(old scores) { none_negative(scores) }
   claim cost.steps() <= 120 * scores.size + 1100
 
   var travelled = 0.0
@@ -59,6 +60,8 @@ pub fn Stretch.steady(edit self, edit scores: List<F64>, change: F64) {
 }
 
 fn Stretch.mean(self) -> List<F64>? {
+  claim if result is some(mean) { none_negative(mean) }
+
   var mean = copy @origin
   for node, offset in @offsets { mean[node] = max(mean[node] + offset / F64(@passes), 0.0) }
   if normalize(edit mean) { mean } else { none }

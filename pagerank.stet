@@ -8,10 +8,11 @@ pub module
 
 import ./transitions { Link, Transitions }
 import ./walk
-import ./weights { is_weight, normalize }
+import ./weights { is_weight, none_negative, normalize }
 
 // Collects nodes and links.
 pub type Builder<K: Key + Copy + Owned> { nodes: Set<K>, links: List<Link> }
+  claim every link in @links { is_weight(link.weight) }
 
 // A graph that's ready to be ranked any number of times.
 pub type Graph<K: Key + Copy + Owned> { nodes: Set<K>, moves: Transitions }
@@ -145,6 +146,9 @@ pub fn Graph.rank(
     every key: K { result.best_effort().scores.has(key) == @has(key) }
   }
 
+  claim if succeeds { none_negative(result.best_effort().scores.values()) }
+  claim if succeeds { walk.adds_up_to_one(result.best_effort().scores.values()) }
+
   if @nodes.is_empty() { fail :no_nodes }
   if not 0.0 <= settings.damping < 1.0 { fail :bad_damping }
   if not settings.tolerance >= 0.0 { fail :bad_tolerance }
@@ -197,6 +201,7 @@ fn Graph.restart_weights(self, restart: Map<K, F64>) -> List<F64> fails RankErro
 // Returns none if no node of this graph has a positive score to start from.
 fn Graph.warm_start(self, start: Map<K, F64>) -> List<F64>? fails RankError<K> {
   claim succeeds == every _, score in start { is_weight(score) }
+  claim if succeeds and result is some(scores) { none_negative(scores) }
 
   var scores = List.filled(@nodes.size, 0.0)
   for key, score in start {
@@ -213,6 +218,7 @@ fn Graph.by_key(self, scores: [F64]) -> Map<K, F64> {
   require scores.size == @nodes.size
 
   claim every key: K { result.has(key) == @nodes.has(key) }
+  claim result.keys() == @nodes.keys() and identical(result.values(), scores)
 
   var keyed = Map<K, F64>()
   keyed.reserve(scores.size)
@@ -220,6 +226,8 @@ fn Graph.by_key(self, scores: [F64]) -> Map<K, F64> {
     invariant every key: K {
       keyed.has(key) == (@nodes.position(key) is some(at) and at < node)
     }
+
+    invariant keyed.keys() == @nodes.keys()[..node] and identical(keyed.values(), scores[..node])
 
     keyed.set(@nodes.key_at(node), score)
   }

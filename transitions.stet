@@ -2,7 +2,8 @@
 
 import cost
 import math
-import ./weights { normalize }
+import ./sums
+import ./weights { none_negative, normalize }
 
 // A plain sum of n terms can be off by n roundings, so a node with millions of incoming links would
 // loosen everyone's bound. Plain sums are kept to this many terms, and their results are added
@@ -28,6 +29,7 @@ pub type Transitions {
   pub readonly links: ProofOnly<List<Link>>,
 }
   claim @incoming.columns.size == @links.size
+  claim none_negative(@incoming.values)
   claim @dead_ends.size <= @node_count()
   claim @dead_ends.map(node => Int(node)) == dead_ends_of(@links, @node_count())
   claim every node in 0..@node_count() {
@@ -72,6 +74,8 @@ pub spec fn Transitions.links_before(self, node: Int) -> Int { @incoming.starts.
 
 // Every link has to have a valid weight, and both its ends below node_count.
 pub fn Transitions.new(node_count: Size, links: [Link]) -> Transitions {
+  proved require every link in links { link.weight >= 0.0 }
+
   claim result.node_count() == node_count and identical(result.links, links)
   claim cost.steps() <= 2000 * node_count + 200 * links.size + 100
 
@@ -83,6 +87,7 @@ pub fn Transitions.new(node_count: Size, links: [Link]) -> Transitions {
       identical(outgoing.values[at], unscaled.values[at])
     }
 
+    invariant none_negative(outgoing.values)
     invariant dead_ends.size <= node
     invariant dead_ends.map(end => Int(end)) == dead_ends_of(links, node)
 
@@ -112,6 +117,7 @@ pub fn Transitions.new(node_count: Size, links: [Link]) -> Transitions {
 pub inline fn Transitions.inflow(self, node: Size, scores: [F64]) -> F64 {
   claim cost.steps() <= 8 * (@links_before(node + 1) - @links_before(node)) + 5
   claim if not leads_to(@links, node) { identical(result, 0.0) }
+  claim if none_negative(scores) { not result < 0.0 }
 
   (from, to) = (@incoming.starts[node], @incoming.starts[node + 1])
   if to - from <= block_size { return @incoming.plain_dot(from, to, scores) }
@@ -122,6 +128,7 @@ pub inline fn Transitions.inflow(self, node: Size, scores: [F64]) -> F64 {
 pub fn Transitions.stranded(self, scores: [F64]) -> F64 {
   claim cost.steps() <= 40 * @node_count() + 100
   claim identical(result, exact_total(dead_ends_of(@links, @node_count()), scores).value())
+  claim result >= 0.0
 
   var total = math.ExactSum.new()
   for at, node in @dead_ends {
@@ -130,33 +137,41 @@ pub fn Transitions.stranded(self, scores: [F64]) -> F64 {
     total.add(scores[node])
   }
 
-  total.value()
+  sums.not_negative(total.value())
 }
 
 inline fn Rows.plain_dot(self, from: Size, to: Size, scores: [F64]) -> F64 {
   claim cost.steps() <= to - from + 5
+  claim if none_negative(@values) and none_negative(scores) { not result < 0.0 }
 
   values = @values[from..to]
   var sum = 0.0
-  for at, column in @columns[from..to] { sum += values[at] * scores[column] }
+  for at, column in @columns[from..to] {
+    invariant if none_negative(@values) and none_negative(scores) { not sum < 0.0 }
+
+    sum += values[at] * scores[column]
+  }
+
   sum
 }
 
 fn Rows.blocked_dot(self, from: Size, to: Size, scores: [F64]) -> F64 {
   proved require from <= to
   claim cost.steps() <= 4 * (to - from) + 100
+  claim result >= 0.0
 
   var total = math.ExactSum.new()
   for block in from..to by block_size {
     total.add(@plain_dot(block, min(block + block_size, to), scores))
   }
 
-  total.value()
+  sums.not_negative(total.value())
 }
 
 fn Rows.by_source(node_count: Size, links: [Link]) -> Rows {
   claim result.starts.size == node_count + 1 and result.columns.size == links.size
   claim cost.steps() <= 10 * node_count + 5 * links.size + 20
+  claim if every link in links { link.weight >= 0.0 } { none_negative(result.values) }
   claim every node in 0..node_count {
     result.starts[node + 1] == result.starts[node] + links_from(links, node).size
       and result.holds(result.starts[node], links_from(links, node))
@@ -196,6 +211,7 @@ fn Rows.by_source(node_count: Size, links: [Link]) -> Rows {
 fn Rows.transposed(self) -> Rows {
   claim result.starts.size == @starts.size and result.columns.size == @columns.size
   claim cost.steps() <= 10 * @starts.size + 5 * @columns.size + 20
+  claim if none_negative(@values) { none_negative(result.values) }
   claim every row in 0..@starts.size - 1 {
     result.starts[row + 1] == result.starts[row] + @columns.count(column => column == row)
   }
@@ -217,6 +233,7 @@ fn Rows.transposed(self) -> Rows {
 fn Rows.with_room<T>(row_count: Size, items: [T], row_of: fn(T) -> u32) -> Rows {
   claim result.starts.size == row_count + 1 and result.columns.size == items.size
   claim cost.steps() <= 2 * row_count + 2 * items.size + 2
+  claim none_negative(result.values)
   claim every item in items { row_of(item) < row_count }
   claim every row in 0..=row_count {
     result.starts[row] == items.count(item => row_of(item) < row)

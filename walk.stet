@@ -4,7 +4,9 @@ import cost
 import math
 import ./bound { error_bound }
 import ./circling { Stretch, has_stalled }
+import ./sums
 import ./transitions { Transitions, leads_to }
+import ./weights { none_negative }
 
 pub data Settings {
   // The chance that a walker follows a link and doesn't restart. It's at least 0, and below 1.
@@ -23,6 +25,7 @@ pub data Run { scores: List<F64>, error_bound: F64, passes: Int, ending: Ending 
 pub fn run(moves: Transitions, restart: [F64], take start: List<F64>, settings: Settings) -> Run {
   require restart.size == start.size, settings.max_passes >= 1
   proved require restart.size == moves.node_count()
+  proved require 0.0 <= settings.damping < 1.0, none_negative(restart), none_negative(start)
 
   claim terminates
   claim result.scores.size == restart.size
@@ -34,9 +37,10 @@ pub fn run(moves: Transitions, restart: [F64], take start: List<F64>, settings: 
   }
 
   // Each pass, with all that's done between it and the next, is linear in the nodes and links.
-  claim cost.steps() <= (result.passes + 1) * steps_per_pass(moves)
+  claim cost.steps() <= (result.passes + 2) * steps_per_pass(moves)
 
   claim shuns_outsiders(moves, restart, result.scores)
+  claim none_negative(result.scores) and adds_up_to_one(result.scores)
 
   // It counts every pass, and states the last one's bound.
   claim pass.calls.size == result.passes
@@ -54,6 +58,7 @@ pub fn run(moves: Transitions, restart: [F64], take start: List<F64>, settings: 
     decreases settings.max_passes - passes
     invariant cost.steps() <= (passes + 1) * steps_per_pass(moves)
     invariant if stretch is some(current) { current.node_count() == scores.size }
+    invariant none_negative(scores)
     invariant pass.calls.size == passes
     invariant every consume_distance(_, _) returned change { is_unfinished(settings, change) }
 
@@ -64,6 +69,7 @@ pub fn run(moves: Transitions, restart: [F64], take start: List<F64>, settings: 
 
     bound = error_bound(settings.damping, change)
     if reason_to_stop(settings, passes, bound) is some(ending) {
+      if not adds_up_to_one(scores) { panic("a pass lost more to rounding than the bound allows") }
       return Run { scores, error_bound: bound, passes, ending }
     }
 
@@ -77,6 +83,9 @@ pub fn run(moves: Transitions, restart: [F64], take start: List<F64>, settings: 
     earlier_change = change
   }
 }
+
+// A pass's rounding is under 1e-14 in all (bound.stet). A NaN or an infinity fails this too.
+pub fn adds_up_to_one(scores: [F64]) -> Bool { math.exact_sum(scores).is_near(1.0, 1e-14) }
 
 fn reason_to_stop(settings: Settings, passes: Int, bound: F64) -> Ending? {
   if bound <= settings.tolerance { return :converged }
@@ -104,9 +113,12 @@ fn pass(moves: Transitions, restart: [F64], damping: F64, scores: [F64], edit ne
   }
 
   claim shuns_outsiders(moves, restart, next)
+  claim if 0.0 <= damping < 1.0 and none_negative(restart) and none_negative(scores) {
+    none_negative(next)
+  }
 
   // Dividing by the total keeps its rounding from building up over many passes.
-  follow = damping / math.exact_sum(scores)
+  follow = damping / sums.positive(math.exact_sum(scores))
   jump = follow * moves.stranded(scores) + (1.0 - damping)
   for node in 0..next.size {
     invariant cost.steps() <= 140 * next.size + 10 * node + 8 * moves.links_before(node) + 1200
@@ -115,6 +127,9 @@ fn pass(moves: Transitions, restart: [F64], damping: F64, scores: [F64], edit ne
     }
 
     invariant shuns_outsiders(moves, restart[..node], next[..node])
+    invariant if 0.0 <= damping < 1.0 and none_negative(restart) and none_negative(scores) {
+      none_negative(next[..node])
+    }
 
     proof nothing_from_nothing(follow, jump, restart[node])
 

@@ -2,6 +2,7 @@
 
 import cost
 import math
+import ./sums
 
 pub fn is_weight(x: F64) -> Bool {
   claim result == (0.0 <= x <= F64.max_value())
@@ -16,18 +17,47 @@ pub fn is_weight(x: F64) -> Bool {
 // its numerator, two in its denominator, and the division. The error bound counts on that.
 pub fn normalize(edit weights: [F64]) -> Bool {
   claim result == any weight in old weights { weight > 0.0 }
+  claim if none_negative(old weights) { none_negative(weights) }
+  claim every at, weight in old weights {
+    if weight == 0.0 { weights[at] == 0.0 }
+  }
+
   claim cost.steps() <= 110 * weights.size + 1000
 
   var largest = 0.0
-  for weight in weights {
+  for at, weight in weights {
+    invariant largest >= 0.0 and (largest > 0.0) == any seen in weights[..at] { seen > 0.0 }
+
     if weight > largest { largest = weight }
   }
 
   if largest == 0.0 { return false }
 
   // Dividing by the largest comes first, since the sum of the weights themselves could overflow.
-  for edit weight in weights { weight /= largest }
-  total = math.exact_sum(weights)
-  for edit weight in weights { weight /= total }
+  divide(edit weights, largest)
+  total = sums.positive(math.exact_sum(weights))
+  divide(edit weights, total)
   true
+}
+
+inline fn divide(edit weights: [F64], divisor: F64) {
+  proved require divisor > 0.0
+
+  claim every at, weight in old weights { keeps_sign(weight, weights[at]) }
+
+  for at, edit weight in weights {
+    invariant every done in 0..at { keeps_sign((old weights)[done], weights[done]) }
+    invariant every later in at..weights.size { identical(weights[later], (old weights)[later]) }
+
+    weight /= divisor
+  }
+}
+
+spec fn keeps_sign(before: F64, after: F64) -> Bool {
+  (before < 0.0 or not after < 0.0) and (before != 0.0 or after == 0.0)
+}
+
+// A NaN passes this. `walk.run` rules those out by checking the scores' total.
+pub spec fn none_negative(values: [F64]) -> Bool {
+  every value in values { not value < 0.0 }
 }
