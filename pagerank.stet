@@ -6,7 +6,7 @@
 
 pub module
 
-import ./transitions { Link, Transitions }
+import ./transitions { Link, Transitions, leads_to }
 import ./walk
 import ./weights { is_weight, none_negative, normalize }
 
@@ -85,6 +85,17 @@ pub fn Builder.add_link(edit self, source: K, target: K, weight: F64 = 1.0) fail
     }
   }
 
+  // The link is kept just as it was given, and the earlier ones still join the same keys.
+  claim if succeeds {
+    @links.size == old @links.size + 1
+      and identical(@links[..old @links.size], old @links)
+      and (old @nodes.keys()).is_prefix_of(@nodes.keys())
+      and @links.last() is some(added)
+      and @nodes.position(source) == Size(added.source)
+      and @nodes.position(target) == Size(added.target)
+      and identical(added.weight, weight)
+  }
+
   if not is_weight(weight) { fail BadWeight {} }
   link = Link { source: @number_of(source), target: @number_of(target), weight }
   @links.push(link)
@@ -148,6 +159,13 @@ pub fn Graph.rank(
 
   claim if succeeds { none_negative(result.best_effort().scores.values()) }
   claim if succeeds { walk.adds_up_to_one(result.best_effort().scores.values()) }
+
+  // No walker, not even one from a dead end, lands on a node that the restart weights leave out.
+  claim if succeeds and restart is some(chosen) {
+    every key, score in result.best_effort().scores {
+      if (chosen.get(key) else 0.0) == 0.0 and not @is_linked_to(key) { not score > 0.0 }
+    }
+  }
 
   if @nodes.is_empty() { fail :no_nodes }
   if not 0.0 <= settings.damping < 1.0 { fail :bad_damping }
@@ -255,6 +273,10 @@ pub fn Ranking.top(self, count: Size) -> List<(K, F64)> {
 
 spec fn is_valid(settings: Settings) -> Bool {
   0.0 <= settings.damping < 1.0 and settings.tolerance >= 0.0 and settings.max_passes >= 1
+}
+
+spec fn Graph.is_linked_to(self, key: K) -> Bool {
+  @nodes.position(key) is some(node) and leads_to(@moves.links, node)
 }
 
 spec fn Graph.accepts(self, restart: read Map<K, F64>?, start: read Map<K, F64>?) -> Bool {
