@@ -38,10 +38,10 @@ pub fn Stretch.new(origin: [F64], length: Int = 2) -> Stretch {
 
 // Takes in a pass's scores and its change. At the end of the stretch, it replaces the scores with
 // the mean if that's steadier, and starts the next stretch.
-pub fn Stretch.steady(edit self, edit scores: List<F64>, change: F64) {
+pub fn Stretch.steady(edit self, edit scores: [F64], change: F64) {
   proved require scores.size == @node_count()
 
-  claim scores.size == old scores.size and @node_count() == scores.size
+  claim @node_count() == scores.size
   claim if none_negative(old scores) { none_negative(scores) }
   claim cost.steps() <= 120 * scores.size + 1100
 
@@ -55,12 +55,16 @@ pub fn Stretch.steady(edit self, edit scores: List<F64>, change: F64) {
   if @passes < @length { return }
 
   // Scores that are still heading somewhere would only be set back by their mean.
-  if travelled / F64(@passes) < change / 2.0 and @mean() is some(mean) { scores = mean }
-  self = Stretch(scores, 2 * @length)
+  if travelled / F64(@passes) < change / 2.0 and @mean() is some(mean) {
+    for node, score in mean { scores[node] = score }
+  }
+
+  // No budget is larger than an Int, so no stretch has to be.
+  self = Stretch(scores, @length.saturating_mul(2))
 }
 
 fn Stretch.mean(self) -> List<F64>? {
-  claim if result is some(mean) { none_negative(mean) }
+  claim if result is some(mean) { mean.size == @node_count() and none_negative(mean) }
 
   var mean = copy @origin
   for node, offset in @offsets { mean[node] = max(mean[node] + offset / F64(@passes), 0.0) }

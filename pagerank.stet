@@ -6,6 +6,7 @@
 
 pub module
 
+import ./sums
 import ./transitions { Link, Transitions, leads_to }
 import ./walk
 import ./weights { is_weight, none_negative, normalize }
@@ -13,6 +14,7 @@ import ./weights { is_weight, none_negative, normalize }
 // Collects nodes and links.
 pub type Builder<K: Key + Copy + Owned> { nodes: Set<K>, links: List<Link> }
   claim every link in @links { is_weight(link.weight) }
+  claim every link in @links { link.source < @nodes.size and link.target < @nodes.size }
 
 // A graph that's ready to be ranked any number of times.
 pub type Graph<K: Key + Copy + Owned> { nodes: Set<K>, moves: Transitions }
@@ -110,6 +112,7 @@ fn Builder.number_of(edit self, key: K) -> u32 {
 
 // Takes time in proportion to the nodes and links.
 pub fn Builder.build(take self) -> Graph<K> {
+  claim never panics except [sums.positive]
   claim identical(result.nodes, old @nodes)
   claim identical(result.moves.links, old @links)
 
@@ -136,6 +139,7 @@ pub fn Graph.rank(
   start: read Map<K, F64>? = none,
 ) -> Outcome<K> fails RankError<K> {
   claim terminates
+  claim never panics except [sums.not_negative, sums.positive, sums.check_total]
   claim succeeds == (@node_count() > 0 and is_valid(settings) and @accepts(restart, start))
 
   claim if succeeds {
@@ -158,7 +162,7 @@ pub fn Graph.rank(
   }
 
   claim if succeeds { none_negative(result.best_effort().scores.values()) }
-  claim if succeeds { walk.adds_up_to_one(result.best_effort().scores.values()) }
+  claim if succeeds { sums.adds_up_to_one(result.best_effort().scores.values()) }
 
   // No walker, not even one from a dead end, lands on a node that the restart weights leave out.
   claim if succeeds and restart is some(chosen) {

@@ -30,6 +30,7 @@ pub type Transitions {
 }
   claim @incoming.columns.size == @links.size
   claim none_negative(@incoming.values)
+  claim every source in @incoming.columns { source < @node_count() }
   claim @dead_ends.size <= @node_count()
   claim @dead_ends.map(node => Int(node)) == dead_ends_of(@links, @node_count())
   claim every node in 0..@node_count() {
@@ -72,10 +73,12 @@ spec fn Rows.holds(self, from: Int, links: [Link]) -> Bool {
 // How many links lead to the nodes before this one.
 pub spec fn Transitions.links_before(self, node: Int) -> Int { @incoming.starts.get(node) else 0 }
 
-// Every link has to have a valid weight, and both its ends below node_count.
 pub fn Transitions.new(node_count: Size, links: [Link]) -> Transitions {
   proved require every link in links { link.weight >= 0.0 }
+  proved require every link in links { link.source < node_count and link.target < node_count }
+  proved require node_count <= u32.max_value()
 
+  claim never panics except [sums.positive]
   claim result.node_count() == node_count and identical(result.links, links)
   claim cost.steps() <= 2000 * node_count + 200 * links.size + 100
 
@@ -169,6 +172,9 @@ fn Rows.blocked_dot(self, from: Size, to: Size, scores: [F64]) -> F64 {
 }
 
 fn Rows.by_source(node_count: Size, links: [Link]) -> Rows {
+  proved require node_count <= u32.max_value(), every link in links { link.source < node_count }
+
+  claim never panics
   claim result.starts.size == node_count + 1 and result.columns.size == links.size
   claim cost.steps() <= 10 * node_count + 5 * links.size + 20
   claim if every link in links { link.weight >= 0.0 } { none_negative(result.values) }
@@ -209,19 +215,39 @@ fn Rows.by_source(node_count: Size, links: [Link]) -> Rows {
 }
 
 fn Rows.transposed(self) -> Rows {
+  proved require @starts.size - 1 <= u32.max_value()
+  proved require every column in @columns { column < @starts.size - 1 }
+
+  claim never panics
   claim result.starts.size == @starts.size and result.columns.size == @columns.size
   claim cost.steps() <= 10 * @starts.size + 5 * @columns.size + 20
   claim if none_negative(@values) { none_negative(result.values) }
+  claim every column in result.columns { column < @starts.size - 1 }
   claim every row in 0..@starts.size - 1 {
     result.starts[row + 1] == result.starts[row] + @columns.count(column => column == row)
   }
 
   node_count = @starts.size - 1
   var rows = Rows.with_room(node_count, @columns, column => column), next = copy rows.starts
+  spec starts = rows.starts
+  prove every row in 0..node_count {
+    starts[row + 1] == starts[row] + @columns.count(column => column == row)
+  }
+
   for node in 0..node_count {
     invariant cost.steps() <= 4 * @starts.size + 2 * @columns.size + node + @starts[node] + 10
+    invariant rows.starts == starts and next.size == starts.size
+    invariant every row in 0..node_count {
+      next[row] == starts[row] + @columns[..@starts[node]].count(column => column == row)
+    }
 
     for at in @starts[node]..@starts[node + 1] {
+      invariant rows.starts == starts and next.size == starts.size
+      invariant every row in 0..node_count {
+        next[row] == starts[row] + @columns[..at].count(column => column == row)
+      }
+
+      prove next[@columns[at]] < starts[Int(@columns[at]) + 1]
       rows.place(edit next[@columns[at]], u32(node), @values[at])
     }
   }
@@ -231,10 +257,11 @@ fn Rows.transposed(self) -> Rows {
 
 // Returns blank rows that have a place for each item. This is the first half of a counting sort.
 fn Rows.with_room<T>(row_count: Size, items: [T], row_of: fn(T) -> u32) -> Rows {
+  proved require row_count <= u32.max_value(), every item in items { row_of(item) < row_count }
+
   claim result.starts.size == row_count + 1 and result.columns.size == items.size
   claim cost.steps() <= 2 * row_count + 2 * items.size + 2
-  claim none_negative(result.values)
-  claim every item in items { row_of(item) < row_count }
+  claim none_negative(result.values) and every column in result.columns { column == 0 }
   claim every row in 0..=row_count {
     result.starts[row] == items.count(item => row_of(item) < row)
   }
@@ -244,8 +271,6 @@ fn Rows.with_room<T>(row_count: Size, items: [T], row_of: fn(T) -> u32) -> Rows 
     invariant every row in 0..=row_count {
       starts[row] == items[..at].count(other => row_of(other) == row - 1)
     }
-
-    invariant every other in items[..at] { row_of(other) < row_count }
 
     starts[Int(row_of(item)) + 1] += 1
   }

@@ -28,6 +28,7 @@ pub fn run(moves: Transitions, restart: [F64], take start: List<F64>, settings: 
   proved require 0.0 <= settings.damping < 1.0, none_negative(restart), none_negative(start)
 
   claim terminates
+  claim never panics except [sums.not_negative, sums.positive, sums.check_total]
   claim result.scores.size == restart.size
   claim 1 <= result.passes <= settings.max_passes
   claim (result.ending is :converged) == (result.error_bound <= settings.tolerance)
@@ -40,7 +41,7 @@ pub fn run(moves: Transitions, restart: [F64], take start: List<F64>, settings: 
   claim cost.steps() <= (result.passes + 2) * steps_per_pass(moves)
 
   claim shuns_outsiders(moves, restart, result.scores)
-  claim none_negative(result.scores) and adds_up_to_one(result.scores)
+  claim none_negative(result.scores) and sums.adds_up_to_one(result.scores)
 
   // It counts every pass, and states the last one's bound.
   claim pass.calls.size == result.passes
@@ -69,7 +70,7 @@ pub fn run(moves: Transitions, restart: [F64], take start: List<F64>, settings: 
 
     bound = error_bound(settings.damping, change)
     if reason_to_stop(settings, passes, bound) is some(ending) {
-      if not adds_up_to_one(scores) { panic("a pass lost more to rounding than the bound allows") }
+      sums.check_total(scores)
       return Run { scores, error_bound: bound, passes, ending }
     }
 
@@ -83,9 +84,6 @@ pub fn run(moves: Transitions, restart: [F64], take start: List<F64>, settings: 
     earlier_change = change
   }
 }
-
-// A pass's rounding is under 1e-14 in all (bound.stet). A NaN or an infinity fails this too.
-pub fn adds_up_to_one(scores: [F64]) -> Bool { math.exact_sum(scores).is_near(1.0, 1e-14) }
 
 fn reason_to_stop(settings: Settings, passes: Int, bound: F64) -> Ending? {
   if bound <= settings.tolerance { return :converged }
