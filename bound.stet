@@ -11,6 +11,8 @@
 //     |y - a| <= e + d |n - a| <= e + d (e + |x - y| + |y - a|)
 //     |y - a| <= (d |x - y| + 2e) / (1 - d)
 //
+// theory.stet proves that much, for any e. The rest is only argued here, and tested.
+//
 // To find e, note that a pass only adds, multiplies and divides numbers that aren't negative, apart
 // from 1 - d, whose inputs are exact. So if no term of a score goes through more than k roundings,
 // the score's relative error is at most about k u, where u is 2^-53, and as the scores add up to
