@@ -116,7 +116,6 @@ pub proof fn there_is_one_answer(walk: Walk, unit: Int, a: [Int], b: [Int]) {
   the_bound_holds(walk, unit, b, a, a, a)
   prove walk.miss(unit, a, a) == 0
   prove walk.distance(a, a) == 0
-  prove walk.distance(a, b) >= 0
 }
 
 spec fn Walk.distance_after_step(self, unit: Int, a: [Int], b: [Int]) -> Int {
@@ -157,10 +156,6 @@ proof fn a_step_shrinks_distance(walk: Walk, unit: Int, a: [Int], b: [Int]) {
   )
   prove nodes.sum(to => gap(walk.inflow(a, to), walk.inflow(b, to)))
     <= walk.one * walk.distance(a, b)
-  prove every to in nodes {
-    gap(walk.step(unit, a, to), walk.step(unit, b, to))
-      == walk.damping * gap(walk.inflow(a, to), walk.inflow(b, to))
-  }
 
   sum_scaled(
     nodes,
@@ -168,8 +163,6 @@ proof fn a_step_shrinks_distance(walk: Walk, unit: Int, a: [Int], b: [Int]) {
     to => gap(walk.inflow(a, to), walk.inflow(b, to)),
     to => gap(walk.step(unit, a, to), walk.step(unit, b, to)),
   )
-  prove walk.distance_after_step(unit, a, b)
-    == walk.damping * nodes.sum(to => gap(walk.inflow(a, to), walk.inflow(b, to)))
 }
 
 // The part of the difference at `from` that goes to `to`.
@@ -190,11 +183,4 @@ proof fn inflows_differ_by_what_is_carried(walk: Walk, a: [Int], b: [Int], to: I
     <= walk.nodes().sum(from => walk.carried(a, b, from, to))
 
   prove every from in walk.nodes() { walk.chance(from, to) >= 0 }
-  prove every from in walk.nodes() {
-    gap(walk.chance(from, to) * entry(a, from), walk.chance(from, to) * entry(b, from))
-      == walk.carried(a, b, from, to)
-  }
-
-  unfold walk.inflow(a, to)
-  unfold walk.inflow(b, to)
 }

@@ -85,13 +85,10 @@ pub fn Transitions.new(node_count: Size, links: [Link]) -> Transitions {
   var outgoing = Rows.by_source(node_count, links), dead_ends = List<u32>()
   spec unscaled = outgoing
   for node in 0..node_count {
-    invariant outgoing.starts == unscaled.starts and outgoing.columns == unscaled.columns
     invariant every at in outgoing.starts[node]..links.size {
       identical(outgoing.values[at], unscaled.values[at])
     }
 
-    invariant none_negative(outgoing.values)
-    invariant dead_ends.size <= node
     invariant dead_ends.map(end => Int(end)) == dead_ends_of(links, node)
 
     invariant cost.steps()
@@ -99,13 +96,11 @@ pub fn Transitions.new(node_count: Size, links: [Link]) -> Transitions {
 
     (from, to) = (outgoing.starts[node], outgoing.starts[node + 1])
     prove unscaled.holds(from, links_from(links, node))
-    prove to == from + links_from(links, node).size
     prove is_dead_end(links, node) == not any link in links_from(links, node) { link.weight > 0.0 }
     prove every at, link in links_from(links, node) {
       identical(outgoing.values[from + at], link.weight)
     }
 
-    prove is_dead_end(links, node) == not any weight in outgoing.values[from..to] { weight > 0.0 }
     if not normalize(edit outgoing.values[from..to]) { dead_ends.push(u32(node)) }
   }
 
@@ -149,11 +144,7 @@ inline fn Rows.plain_dot(self, from: Size, to: Size, scores: [F64]) -> F64 {
 
   values = @values[from..to]
   var sum = 0.0
-  for at, column in @columns[from..to] {
-    invariant if none_negative(@values) and none_negative(scores) { not sum < 0.0 }
-
-    sum += values[at] * scores[column]
-  }
+  for at, column in @columns[from..to] { sum += values[at] * scores[column] }
 
   sum
 }
@@ -236,13 +227,8 @@ fn Rows.transposed(self) -> Rows {
 
   for node in 0..node_count {
     invariant cost.steps() <= 4 * @starts.size + 2 * @columns.size + node + @starts[node] + 10
-    invariant rows.starts == starts and next.size == starts.size
-    invariant every row in 0..node_count {
-      next[row] == starts[row] + @columns[..@starts[node]].count(column => column == row)
-    }
 
     for at in @starts[node]..@starts[node + 1] {
-      invariant rows.starts == starts and next.size == starts.size
       invariant every row in 0..node_count {
         next[row] == starts[row] + @columns[..at].count(column => column == row)
       }

@@ -59,9 +59,7 @@ pub fn run(moves: Transitions, restart: [F64], take start: List<F64>, settings: 
     decreases settings.max_passes - passes
     invariant cost.steps() <= (passes + 1) * steps_per_pass(moves)
     invariant if stretch is some(current) { current.node_count() == scores.size }
-    invariant none_negative(scores)
     invariant pass.calls.size == passes
-    invariant every consume_distance(_, _) returned change { is_unfinished(settings, change) }
 
     pass(moves, restart, settings.damping, scores, edit next)
     passes += 1
@@ -120,11 +118,7 @@ fn pass(moves: Transitions, restart: [F64], damping: F64, scores: [F64], edit ne
   jump = follow * moves.stranded(scores) + (1.0 - damping)
   for node in 0..next.size {
     invariant cost.steps() <= 140 * next.size + 10 * node + 8 * moves.links_before(node) + 1200
-    invariant every done in 0..node {
-      identical(next[done], follow * moves.inflow(done, scores) + jump * restart[done])
-    }
 
-    invariant shuns_outsiders(moves, restart[..node], next[..node])
     invariant if 0.0 <= damping < 1.0 and none_negative(restart) and none_negative(scores) {
       none_negative(next[..node])
     }

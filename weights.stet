@@ -25,9 +25,7 @@ pub fn normalize(edit weights: [F64]) -> Bool {
   claim cost.steps() <= 110 * weights.size + 1000
 
   var largest = 0.0
-  for at, weight in weights {
-    invariant largest >= 0.0 and (largest > 0.0) == any seen in weights[..at] { seen > 0.0 }
-
+  for weight in weights {
     if weight > largest { largest = weight }
   }
 
@@ -45,12 +43,7 @@ inline fn divide(edit weights: [F64], divisor: F64) {
 
   claim every at, weight in old weights { keeps_sign(weight, weights[at]) }
 
-  for at, edit weight in weights {
-    invariant every done in 0..at { keeps_sign((old weights)[done], weights[done]) }
-    invariant every later in at..weights.size { identical(weights[later], (old weights)[later]) }
-
-    weight /= divisor
-  }
+  for edit weight in weights { weight /= divisor }
 }
 
 spec fn keeps_sign(before: F64, after: F64) -> Bool {
