@@ -25,53 +25,19 @@ pub type Transitions {
   incoming: Rows,
   // The nodes that have no outgoing link of positive weight.
   dead_ends: List<u32>,
-  // The links that these were made from.
+  // The links that these were made from. Only proofs have them, so they take no memory.
   pub readonly links: ProofOnly<List<Link>>,
 }
   claim @incoming.columns.size == @links.size
   claim none_negative(@incoming.values)
   claim every source in @incoming.columns { source < @node_count() }
   claim @dead_ends.size <= @node_count()
+  // The dead ends are all listed, once each, and no other node is.
   claim @dead_ends.map(node => Int(node)) == dead_ends_of(@links, @node_count())
+  // No link is made up for a node that has none.
   claim every node in 0..@node_count() {
     if not leads_to(@links, node) { @incoming.starts[node] == @incoming.starts[node + 1] }
   }
-
-pub spec fn Transitions.node_count(self) -> Int { @incoming.starts.size - 1 }
-
-pub spec fn Transitions.link_count(self) -> Int { @links.size }
-
-spec fn is_dead_end(links: [Link], node: Int) -> Bool {
-  not any link in links { link.source == node and link.weight > 0.0 }
-}
-
-spec fn dead_ends_of(links: [Link], node_count: Int) -> [Int] {
-  range_list(0, node_count).filter(node => is_dead_end(links, node))
-}
-
-pub spec fn leads_to(links: [Link], node: Int) -> Bool {
-  any link in links { link.target == node }
-}
-
-// The scores of these nodes, added up with no rounding.
-spec fn exact_total(nodes: [Int], scores: [F64]) -> math.ExactSum {
-  node = nodes.last() else return math.ExactSum.new()
-  var total = exact_total(nodes[..nodes.size - 1], scores)
-  total.add(scores.get(node) else 0.0)
-  total
-}
-
-spec fn links_from(links: [Link], node: Int) -> [Link] { links.filter(link => link.source == node) }
-
-// Whether these links' targets and weights are stored in order, starting at `from`.
-spec fn Rows.holds(self, from: Int, links: [Link]) -> Bool {
-  0 <= from and from + links.size <= @columns.size and every at in from..from + links.size {
-    @columns[at] == links[at - from].target and identical(@values[at], links[at - from].weight)
-  }
-}
-
-// How many links lead to the nodes before this one.
-pub spec fn Transitions.links_before(self, node: Int) -> Int { @incoming.starts.get(node) else 0 }
 
 pub fn Transitions.new(node_count: Size, links: [Link]) -> Transitions {
   proved require every link in links { link.weight >= 0.0 }
@@ -145,7 +111,6 @@ inline fn Rows.plain_dot(self, from: Size, to: Size, scores: [F64]) -> F64 {
   values = @values[from..to]
   var sum = 0.0
   for at, column in @columns[from..to] { sum += values[at] * scores[column] }
-
   sum
 }
 
@@ -279,3 +244,41 @@ fn Rows.place(edit self, edit next: Size, column: u32, value: F64) {
   @values[next] = value
   next += 1
 }
+
+// The claims above use these definitions.
+
+pub spec fn Transitions.node_count(self) -> Int { @incoming.starts.size - 1 }
+
+pub spec fn Transitions.link_count(self) -> Int { @links.size }
+
+spec fn is_dead_end(links: [Link], node: Int) -> Bool {
+  not any link in links { link.source == node and link.weight > 0.0 }
+}
+
+spec fn dead_ends_of(links: [Link], node_count: Int) -> [Int] {
+  range_list(0, node_count).filter(node => is_dead_end(links, node))
+}
+
+pub spec fn leads_to(links: [Link], node: Int) -> Bool {
+  any link in links { link.target == node }
+}
+
+// The scores of these nodes, added up with no rounding.
+spec fn exact_total(nodes: [Int], scores: [F64]) -> math.ExactSum {
+  node = nodes.last() else return math.ExactSum.new()
+  var total = exact_total(nodes[..nodes.size - 1], scores)
+  total.add(scores.get(node) else 0.0)
+  total
+}
+
+spec fn links_from(links: [Link], node: Int) -> [Link] { links.filter(link => link.source == node) }
+
+// Whether these links' targets and weights are stored in order, starting at `from`.
+spec fn Rows.holds(self, from: Int, links: [Link]) -> Bool {
+  0 <= from and from + links.size <= @columns.size and every at in from..from + links.size {
+    @columns[at] == links[at - from].target and identical(@values[at], links[at - from].weight)
+  }
+}
+
+// How many links lead to the nodes before this one.
+pub spec fn Transitions.links_before(self, node: Int) -> Int { @incoming.starts.get(node) else 0 }
