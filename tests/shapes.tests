@@ -61,7 +61,28 @@ fn Sample.checked_rank(self, settings: Settings) -> Outcome<Int> {
   scores = ranking.scores.values()
   expect exact.vouches_for(@links, @restart, settings.damping, scores, ranking.error_bound)
   expect scores.all(score => score >= 0.0) and math.exact_sum(scores).is_near(1.0, 1e-14)
+  if @start is none {
+    reached = @reachable()
+    expect every node, score in scores { reached[node] or score == 0.0 }
+  }
+
   outcome
+}
+
+// Says for each node whether a walker can get there.
+fn Sample.reachable(self) -> List<Bool> {
+  var reached = @restart.map(amount => amount > 0.0), has_grown = true
+  while has_grown {
+    has_grown = false
+    for (source, target, amount) in @links {
+      if amount > 0.0 and reached[source] and not reached[target] {
+        reached[target] = true
+        has_grown = true
+      }
+    }
+  }
+
+  reached
 }
 
 type Budget = Int where 1 <= it <= 100
