@@ -4,9 +4,9 @@
 - **What if the tolerance is finer than floats can vouch for?** The spec names only two endings: the
   tolerance is met, or the budget runs out. Such a tolerance (0, say) is accepted here, and has a
   third ending, `:rounding_limit`, once more passes stop helping. Its bound still holds.
-- **What if the tolerance is only just above that limit?** Meeting it takes a pass whose rounding
-  happens to change next to nothing, so the run keeps trying, and may end `:out_of_passes`. That's
-  possible up to twice the limit, and has only been seen within 5% of it.
+- **What if the tolerance is only just above that limit?** Meeting it takes a pass that happens to
+  change next to nothing, so the run keeps trying, and may spend its whole budget. It could instead
+  give up with `:rounding_limit`, but that would no longer mean that no pass could meet the tolerance.
 - **What if earlier scores come from a graph that has since changed?** They're taken as a hint, since
   they can't change the answer. Keys that are gone are ignored and new nodes start at 0. If no
   positive score is left, the start is cold.
