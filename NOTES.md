@@ -6,7 +6,8 @@
   third ending, `:rounding_limit`, once more passes stop helping. Its bound still holds.
 - **What if the tolerance is only just above that limit?** Meeting it takes a pass that happens to
   change next to nothing, so the run keeps trying, and may spend its whole budget. It could instead
-  give up with `:rounding_limit`, but that would no longer mean that no pass could meet the tolerance.
+  give up with `:rounding_limit`, but that would no longer mean that no pass could meet the
+  tolerance.
 - **What if earlier scores come from a graph that has since changed?** They're taken as a hint, since
   they can't change the answer. Keys that are gone are ignored and new nodes start at 0. If no
   positive score is left, the start is cold.
@@ -20,8 +21,8 @@
 5. Where I start from changes how long it takes, and never the answer that's approached.
 6. Input that has no meaning is refused and changes nothing. All other input is ranked.
 7. A pass takes time in proportion to the nodes and links.
-8. Given enough passes, the bound comes within twice the rounding limit, on any graph. So a tolerance
-   below the limit ends `:rounding_limit`, and one of twice the limit or more is met.
+8. Given enough passes, the bound comes within twice the rounding limit, on any graph. So a
+   tolerance below the limit ends `:rounding_limit`, and one of twice the limit or more is met.
 
 ## Other rules
 - The "exact answer" is that for the weights and the damping as the F64s that were passed in.

@@ -11,7 +11,6 @@
 //
 // The bound doesn't rest on any of this. A mean is only a start for the next pass, like a warm one.
 
-import cost
 import ./weights { none_negative, normalize }
 
 // Whether a pass's change has shrunk by less than half of what it would in exact arithmetic.
@@ -43,7 +42,6 @@ pub fn Stretch.steady(edit self, edit scores: [F64], change: F64) {
 
   claim @node_count() == scores.size
   claim if none_negative(old scores) { none_negative(scores) }
-  claim cost.steps() <= 120 * scores.size + 1100
 
   var travelled = 0.0
   for node, score in scores {

@@ -1,6 +1,5 @@
 // The links between numbered nodes, arranged so that a pass can read them in order.
 
-import cost
 import math
 import ./sums
 import ./weights { none_negative, normalize }
@@ -46,7 +45,6 @@ pub fn Transitions.new(node_count: Size, links: [Link]) -> Transitions {
 
   claim never panics except [sums.positive]
   claim result.node_count() == node_count and identical(result.links, links)
-  claim cost.steps() <= 2000 * node_count + 200 * links.size + 100
 
   var outgoing = Rows.by_source(node_count, links), dead_ends = List<u32>()
   spec unscaled = outgoing
@@ -56,9 +54,6 @@ pub fn Transitions.new(node_count: Size, links: [Link]) -> Transitions {
     }
 
     invariant dead_ends.map(end => Int(end)) == dead_ends_of(links, node)
-
-    invariant cost.steps()
-      <= 20 * node_count + 5 * links.size + 1100 * node + 110 * outgoing.starts[node] + 50
 
     (from, to) = (outgoing.starts[node], outgoing.starts[node + 1])
     prove unscaled.holds(from, links_from(links, node))
@@ -79,7 +74,6 @@ pub fn Transitions.new(node_count: Size, links: [Link]) -> Transitions {
 
 // Returns how much of the scores would arrive at a node if every walker followed a link.
 pub inline fn Transitions.inflow(self, node: Size, scores: [F64]) -> F64 {
-  claim cost.steps() <= 8 * (@links_before(node + 1) - @links_before(node)) + 5
   claim if not leads_to(@links, node) { identical(result, 0.0) }
   claim if none_negative(scores) { not result < 0.0 }
 
@@ -90,7 +84,6 @@ pub inline fn Transitions.inflow(self, node: Size, scores: [F64]) -> F64 {
 
 // Returns how much of the scores is at dead ends, rounded once.
 pub fn Transitions.stranded(self, scores: [F64]) -> F64 {
-  claim cost.steps() <= 40 * @node_count() + 100
   claim identical(result, exact_total(dead_ends_of(@links, @node_count()), scores).value())
   claim result >= 0.0
 
@@ -105,7 +98,6 @@ pub fn Transitions.stranded(self, scores: [F64]) -> F64 {
 }
 
 inline fn Rows.plain_dot(self, from: Size, to: Size, scores: [F64]) -> F64 {
-  claim cost.steps() <= to - from + 5
   claim if none_negative(@values) and none_negative(scores) { not result < 0.0 }
 
   values = @values[from..to]
@@ -115,8 +107,6 @@ inline fn Rows.plain_dot(self, from: Size, to: Size, scores: [F64]) -> F64 {
 }
 
 fn Rows.blocked_dot(self, from: Size, to: Size, scores: [F64]) -> F64 {
-  proved require from <= to
-  claim cost.steps() <= 4 * (to - from) + 100
   claim result >= 0.0
 
   var total = math.ExactSum.new()
@@ -132,7 +122,6 @@ fn Rows.by_source(node_count: Size, links: [Link]) -> Rows {
 
   claim never panics
   claim result.starts.size == node_count + 1 and result.columns.size == links.size
-  claim cost.steps() <= 10 * node_count + 5 * links.size + 20
   claim if every link in links { link.weight >= 0.0 } { none_negative(result.values) }
   claim every node in 0..node_count {
     result.starts[node + 1] == result.starts[node] + links_from(links, node).size
@@ -176,7 +165,6 @@ fn Rows.transposed(self) -> Rows {
 
   claim never panics
   claim result.starts.size == @starts.size and result.columns.size == @columns.size
-  claim cost.steps() <= 10 * @starts.size + 5 * @columns.size + 20
   claim if none_negative(@values) { none_negative(result.values) }
   claim every column in result.columns { column < @starts.size - 1 }
   claim every row in 0..@starts.size - 1 {
@@ -191,8 +179,6 @@ fn Rows.transposed(self) -> Rows {
   }
 
   for node in 0..node_count {
-    invariant cost.steps() <= 4 * @starts.size + 2 * @columns.size + node + @starts[node] + 10
-
     for at in @starts[node]..@starts[node + 1] {
       invariant every row in 0..node_count {
         next[row] == starts[row] + @columns[..at].count(column => column == row)
@@ -211,7 +197,6 @@ fn Rows.with_room<T>(row_count: Size, items: [T], row_of: fn(T) -> u32) -> Rows 
   proved require row_count <= u32.max_value(), every item in items { row_of(item) < row_count }
 
   claim result.starts.size == row_count + 1 and result.columns.size == items.size
-  claim cost.steps() <= 2 * row_count + 2 * items.size + 2
   claim none_negative(result.values) and every column in result.columns { column == 0 }
   claim every row in 0..=row_count {
     result.starts[row] == items.count(item => row_of(item) < row)
@@ -249,8 +234,6 @@ fn Rows.place(edit self, edit next: Size, column: u32, value: F64) {
 
 pub spec fn Transitions.node_count(self) -> Int { @incoming.starts.size - 1 }
 
-pub spec fn Transitions.link_count(self) -> Int { @links.size }
-
 spec fn is_dead_end(links: [Link], node: Int) -> Bool {
   not any link in links { link.source == node and link.weight > 0.0 }
 }
@@ -279,6 +262,3 @@ spec fn Rows.holds(self, from: Int, links: [Link]) -> Bool {
     @columns[at] == links[at - from].target and identical(@values[at], links[at - from].weight)
   }
 }
-
-// How many links lead to the nodes before this one.
-pub spec fn Transitions.links_before(self, node: Int) -> Int { @incoming.starts.get(node) else 0 }

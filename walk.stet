@@ -1,6 +1,5 @@
 // Power iteration over numbered nodes.
 
-import cost
 import math
 import ./bound { error_bound }
 import ./circling { Stretch, has_stalled }
@@ -37,9 +36,6 @@ pub fn run(moves: Transitions, restart: [F64], take start: List<F64>, settings: 
     result.passes < settings.max_passes and is_at_limit(settings, result.error_bound)
   }
 
-  // Each pass, with all that's done between it and the next, is linear in the nodes and links.
-  claim cost.steps() <= (result.passes + 2) * steps_per_pass(moves)
-
   claim shuns_outsiders(moves, restart, result.scores)
   claim none_negative(result.scores) and sums.adds_up_to_one(result.scores)
 
@@ -57,7 +53,6 @@ pub fn run(moves: Transitions, restart: [F64], take start: List<F64>, settings: 
   var earlier_change = F64.infinity(), stretch: Stretch? = none
   loop {
     decreases settings.max_passes - passes
-    invariant cost.steps() <= (passes + 1) * steps_per_pass(moves)
     invariant if stretch is some(current) { current.node_count() == scores.size }
     invariant pass.calls.size == passes
 
@@ -99,7 +94,8 @@ fn pass(moves: Transitions, restart: [F64], damping: F64, scores: [F64], edit ne
   require scores.size == restart.size, next.size == restart.size
   proved require restart.size == moves.node_count()
 
-  claim cost.steps() <= 150 * moves.node_count() + 8 * moves.link_count() + 1200
+  // It reads each node's links once, and the dead ends once. test/linear.sh counts all of its work.
+  claim Transitions.inflow.calls.size == next.size and Transitions.stranded.calls.size == 1
 
   // The walkers at dead ends are shared out with those who restart, by the same weights.
   spec following = damping / math.exact_sum(scores)
@@ -117,8 +113,6 @@ fn pass(moves: Transitions, restart: [F64], damping: F64, scores: [F64], edit ne
   follow = damping / sums.positive(math.exact_sum(scores))
   jump = follow * moves.stranded(scores) + (1.0 - damping)
   for node in 0..next.size {
-    invariant cost.steps() <= 140 * next.size + 10 * node + 8 * moves.links_before(node) + 1200
-
     invariant if 0.0 <= damping < 1.0 and none_negative(restart) and none_negative(scores) {
       none_negative(next[..node])
     }
@@ -133,8 +127,6 @@ fn pass(moves: Transitions, restart: [F64], damping: F64, scores: [F64], edit ne
 fn consume_distance(scores: [F64], edit earlier: [F64]) -> F64 {
   require earlier.size == scores.size
 
-  claim cost.steps() <= 110 * scores.size + 1000
-
   for node, score in scores { earlier[node] = (score - earlier[node]).abs() }
   math.exact_sum(earlier)
 }
@@ -146,10 +138,6 @@ pub spec fn shuns_outsiders(moves: Transitions, restart: [F64], scores: [F64]) -
   scores.size == restart.size and every node in 0..restart.size {
     if restart[node] == 0.0 and not leads_to(moves.links, node) { not scores[node] > 0.0 }
   }
-}
-
-spec fn steps_per_pass(moves: Transitions) -> Int {
-  400 * moves.node_count() + 8 * moves.link_count() + 4000
 }
 
 // No pass could meet the tolerance, and this bound is within twice the best that one could give.

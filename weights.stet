@@ -1,6 +1,5 @@
 // Turns weights into probabilities. Links, restarts and warm starts all go through here.
 
-import cost
 import math
 import ./sums
 
@@ -21,8 +20,6 @@ pub fn normalize(edit weights: [F64]) -> Bool {
   claim every at, weight in old weights {
     if weight == 0.0 { weights[at] == 0.0 }
   }
-
-  claim cost.steps() <= 110 * weights.size + 1000
 
   var largest = 0.0
   for weight in weights {

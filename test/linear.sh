@@ -1,0 +1,30 @@
+#!/bin/sh
+# Checks that the work of building a graph, and of a pass, grows no faster than the graph does.
+# `stet eval --cost` counts work and not time, so a busy machine can't change the result.
+set -eu
+
+# Prints the work of one run.
+work() {
+  stet eval tests/linear.tests --cost "build_and_rank(:$1, $2, $3, $4)" |
+    sed -n 's/.* \([0-9][0-9]*\) units of work.*/\1/p' | grep .
+}
+
+# The graph is 16 times as large, and n log n would be 22 times the work.
+check() {
+  echo "$1: $2, and then $3"
+  if [ "$2" -le 0 ] || [ "$3" -gt $((17 * $2)) ]; then
+    echo "that isn't linear"
+    exit 1
+  fi
+}
+
+for shape in ring hub dead_ends repeated_links scattered; do
+  for damping in 0.85 0.9999999999999999; do
+    small_first=$(work $shape $damping 1000 1)
+    large_first=$(work $shape $damping 16000 1)
+    small_all=$(work $shape $damping 1000 5)
+    large_all=$(work $shape $damping 16000 5)
+    check "$shape at $damping, building and one pass" "$small_first" "$large_first"
+    check "$shape at $damping, four more" $((small_all - small_first)) $((large_all - large_first))
+  done
+done

@@ -1,0 +1,35 @@
+// The runs whose work test/linear.sh counts. Each graph's nodes and links grow in step with `size`.
+
+import pagerank { Builder, Settings }
+
+type Shape = ring | hub | dead_ends | repeated_links | scattered
+
+// Builds a graph and ranks it, and returns the number of passes. At the higher damping, some of
+// the runs stall almost at once.
+fn build_and_rank(shape: Shape, damping: F64, size: Size, max_passes: Int) -> Int {
+  var builder = Builder<Int>.new()
+  for node in 0..size {
+    match shape {
+      :ring => builder.add_link(node, (node + 1) % size)
+      :hub => {
+        builder.add_link(0, node + 1)
+        builder.add_link(node + 1, 0)
+      }
+      :dead_ends => builder.add_link(0, node + 1)
+      :repeated_links => builder.add_link(node % 25, (node + 1) % 25)
+      :scattered => for step in 1..=4 { builder.add_link(node, (node * 7 + step) % size) }
+    }
+  }
+
+  restart = Map<Int, F64>.of_pairs([(0, 1.0)])
+  settings = Settings { damping, tolerance: 0.0, max_passes }
+  builder.build().rank(settings, restart).best_effort().passes
+}
+
+test "the runs that are counted take all their passes" {
+  expect build_and_rank(each(Shape.all), each(0.85, 0.9999999999999999), 1000, 5) == 5
+}
+
+test "one of them stalls, and is steadied within those passes" {
+  expect build_and_rank(:hub, 0.9999999999999999, 1000, 100) == 5
+}
