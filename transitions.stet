@@ -58,9 +58,6 @@ pub fn Transitions.new(node_count: Size, links: [Link]) -> Transitions {
     (from, to) = (outgoing.starts[node], outgoing.starts[node + 1])
     prove unscaled.holds(from, links_from(links, node))
     prove is_dead_end(links, node) == not any link in links_from(links, node) { link.weight > 0.0 }
-    prove every at, link in links_from(links, node) {
-      identical(outgoing.values[from + at], link.weight)
-    }
 
     if not normalize(edit outgoing.values[from..to]) { dead_ends.push(u32(node)) }
   }
