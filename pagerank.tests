@@ -145,6 +145,18 @@ test "a tolerance that rounding rules out doesn't use up the budget" {
     and ranking.error_bound < 2e-13
 }
 
+test "a caller who carries on one pass at a time is told when to stop" {
+  graph = graph_of(seesaw)
+  settings = Settings { tolerance: 0.0, max_passes: 1 }
+  var outcome = graph.rank(settings)
+  for _ in 0..250 {
+    :out_of_passes(so_far) = outcome else break
+    outcome = graph.rank(settings, start: so_far.scores)
+  }
+
+  expect outcome is :rounding_limit(_)
+}
+
 test "a tolerance that rounding just allows is met" {
   expect graph_of(seesaw).rank(Settings { tolerance: 1e-13 }) is :converged(_)
 }
