@@ -142,15 +142,15 @@ pub fn Graph.rank(
   claim never panics except [sums.not_negative, sums.positive, sums.check_total]
   claim succeeds == (@node_count() > 0 and is_valid(settings) and @accepts(restart, start))
 
+  // The bound alone says how the run ended, so nobody is told to carry on with a finished one.
   claim if succeeds {
     match result {
       :converged(found) => found.error_bound <= settings.tolerance
       :out_of_passes(found) => {
-        not found.error_bound <= settings.tolerance and found.passes == settings.max_passes
+        walk.is_unfinished(settings, found.error_bound) and found.passes == settings.max_passes
       }
       :rounding_limit(found) => {
         not found.error_bound <= settings.tolerance
-          and found.passes < settings.max_passes
           and walk.is_at_limit(settings, found.error_bound)
       }
     }

@@ -31,10 +31,8 @@ pub fn run(moves: Transitions, restart: [F64], take start: List<F64>, settings: 
   claim result.scores.size == restart.size
   claim 1 <= result.passes <= settings.max_passes
   claim (result.ending is :converged) == (result.error_bound <= settings.tolerance)
+  claim (result.ending is :out_of_passes) == is_unfinished(settings, result.error_bound)
   claim if result.ending is :out_of_passes { result.passes == settings.max_passes }
-  claim if result.ending is :rounding_limit {
-    result.passes < settings.max_passes and is_at_limit(settings, result.error_bound)
-  }
 
   claim shuns_outsiders(moves, restart, result.scores)
   claim none_negative(result.scores) and sums.adds_up_to_one(result.scores)
@@ -46,7 +44,9 @@ pub fn run(moves: Transitions, restart: [F64], take start: List<F64>, settings: 
 
   // It never goes on from a pass that met the tolerance or reached the rounding limit.
   claim before pass(_, _, _, _, _) {
-    every consume_distance(_, _) returned change { is_unfinished(settings, change) }
+    every consume_distance(_, _) returned change {
+      is_unfinished(settings, error_bound(settings.damping, change))
+    }
   }
 
   var scores = take start, next = List.filled(restart.size, 0.0), passes = 0
@@ -146,8 +146,7 @@ pub spec fn is_at_limit(settings: Settings, bound: F64) -> Bool {
   settings.tolerance < limit and bound <= 2.0 * limit
 }
 
-spec fn is_unfinished(settings: Settings, change: F64) -> Bool {
-  bound = error_bound(settings.damping, change)
+pub spec fn is_unfinished(settings: Settings, bound: F64) -> Bool {
   not bound <= settings.tolerance and not is_at_limit(settings, bound)
 }
 

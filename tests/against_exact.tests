@@ -72,6 +72,12 @@ test "global scores are within their bound" (case: Case) {
   case.check(case.graph().rank(case.settings()), [1.0; node_count])
 }
 
+test "passes that a run doesn't need make no difference to its result" (case: Case) {
+  outcome = case.graph().rank(case.settings())
+  just_enough = Settings { ..case.settings(), max_passes: outcome.best_effort().passes }
+  expect case.graph().rank(just_enough) == outcome
+}
+
 test "the bound holds after every pass, where the error fades as slowly as it can" {
   // Node 0 barely leaks into node 1, so each change is the last one times about the damping.
   case = Case {
