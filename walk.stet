@@ -80,11 +80,13 @@ pub fn run(moves: Transitions, restart: [F64], take start: List<F64>, settings: 
 
 fn reason_to_stop(settings: Settings, passes: Int, bound: F64) -> Ending? {
   if bound <= settings.tolerance { return :converged }
-  if passes >= settings.max_passes { return :out_of_passes }
 
   // Not even a pass that changed nothing would meet the tolerance, and it would gain little.
   floor = error_bound(settings.damping, 0.0)
   if settings.tolerance < floor and bound <= 2.0 * floor { return :rounding_limit }
+
+  // This comes last, since it tells the caller that more passes would help.
+  if passes >= settings.max_passes { return :out_of_passes }
   none
 }
 
