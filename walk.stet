@@ -37,10 +37,16 @@ pub fn run(moves: Transitions, restart: [F64], take start: List<F64>, settings: 
   claim shuns_outsiders(moves, restart, result.scores)
   claim none_negative(result.scores) and sums.adds_up_to_one(result.scores)
 
-  // It counts every pass, and states the last one's bound.
+  // It counts every pass, and each is a step of the walk that was asked for.
   claim pass.calls.size == result.passes
-  claim last consume_distance returned change
-    and identical(result.error_bound, error_bound(settings.damping, change))
+  claim before pass(followed, jumps, damping, _, _) {
+    identical((followed, jumps, damping), (moves, restart, settings.damping))
+  }
+
+  // The scores are just as the last pass left them, and the bound is for how far it moved them.
+  claim last pass(scores: given, next: left) returned _
+    and identical(result.scores, left)
+    and identical(result.error_bound, error_bound(settings.damping, distance(left, given)))
 
   // It never goes on from a pass that met the tolerance or reached the rounding limit.
   claim before pass(_, _, _, _, _) {
@@ -129,11 +135,17 @@ fn pass(moves: Transitions, restart: [F64], damping: F64, scores: [F64], edit ne
 fn consume_distance(scores: [F64], edit earlier: [F64]) -> F64 {
   require earlier.size == scores.size
 
+  claim identical(result, distance(scores, old earlier))
+
   for node, score in scores { earlier[node] = (score - earlier[node]).abs() }
   math.exact_sum(earlier)
 }
 
 // The claims above use these definitions.
+
+spec fn distance(a: [F64], b: [F64]) -> F64 {
+  math.exact_sum(range_list(0, a.size).map(node => (a[node] - b[node]).abs()))
+}
 
 // Nobody gets to a node that has no restart weight, and that no link leads to.
 pub spec fn shuns_outsiders(moves: Transitions, restart: [F64], scores: [F64]) -> Bool {
