@@ -156,6 +156,14 @@ pub fn Graph.rank(
     }
   }
 
+  // It makes one run, with these settings, and reports just what that found.
+  claim walk.run.calls.size <= 1
+  claim if succeeds {
+    last walk.run(moves: moves, settings: used) returned found
+      and identical((moves, used), (@moves, settings))
+      and @reports(result.best_effort(), found)
+  }
+
   claim if succeeds { 1 <= result.best_effort().passes <= settings.max_passes }
   claim if succeeds {
     every key: K { result.best_effort().scores.has(key) == @has(key) }
@@ -277,6 +285,13 @@ pub fn Ranking.top(self, count: Size) -> List<(K, F64)> {
 
 spec fn is_valid(settings: Settings) -> Bool {
   0.0 <= settings.damping < 1.0 and settings.tolerance >= 0.0 and settings.max_passes >= 1
+}
+
+spec fn Graph.reports(self, ranking: Ranking<K>, found: walk.Run) -> Bool {
+  ranking.scores.keys() == @nodes.keys()
+    and identical(ranking.scores.values(), found.scores)
+    and identical(ranking.error_bound, found.error_bound)
+    and ranking.passes == found.passes
 }
 
 spec fn Graph.is_linked_to(self, key: K) -> Bool {
