@@ -72,10 +72,23 @@ RankError<K: Key + Copy + Owned> is Shown {
   }
 }
 
-pub fn Builder.new() -> Builder<K> { Builder { nodes: Set(), links: [] } }
+pub fn Builder.new() -> Builder<K> {
+  claim result.nodes.is_empty() and result.links.is_empty()
+
+  Builder { nodes: Set(), links: [] }
+}
 
 // Adds a node if it's new. Only a node with no links needs this.
-pub fn Builder.add_node(edit self, key: K) { @nodes.add(key) }
+pub fn Builder.add_node(edit self, key: K) {
+  claim every other: K {
+    @nodes.has(other) == ((old @nodes).has(other) or other == key)
+  }
+
+  // The links are all kept, and still join the same keys.
+  claim identical(@links, old @links) and (old @nodes.keys()).is_prefix_of(@nodes.keys())
+
+  @nodes.add(key)
+}
 
 // Adds a link, and either end that's new. The weights of repeated links add up.
 pub fn Builder.add_link(edit self, source: K, target: K, weight: F64 = 1.0) fails BadWeight {
