@@ -43,5 +43,10 @@ pub fn error_bound(damping: F64, change: F64) -> F64 {
     1e-14 <= result * (1.0 - damping) - damping * change <= 3e-14
   }
 
+  // This is the rounding limit that callers are told of.
+  claim if 0.0 <= damping < 1.0 and change == 0.0 {
+    1.42e-14 <= result * (1.0 - damping) <= 1.43e-14
+  }
+
   (damping * change + rounding_allowance) / (1.0 - damping) * upward
 }
