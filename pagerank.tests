@@ -187,6 +187,20 @@ test "the top scores come highest first, and ties keep their order" {
   expect ranking.top(0).is_empty()
 }
 
+type Level = Int where 0 <= it <= 4
+
+test "the top scores are the first of them all, however many tie" (levels: List<Level>, count: u8) {
+  scores = Map.of_pairs(List.filled_by(levels.size, at => (-at, F64(levels[at]) / 4.0)))
+  var expected = List<(Int, F64)>()
+  for level in [1.0, 0.75, 0.5, 0.25, 0.0] {
+    for key, score in scores {
+      if score == level and expected.size < count { expected.push((key, score)) }
+    }
+  }
+
+  expect Ranking { scores, error_bound: 0.0, passes: 1 }.top(count) == expected
+}
+
 test "a failure's message says what was wanted, and leaves out the key" {
   expect "{BadWeight {}}" == "a link's weight has to be finite, and at least 0"
   unknown: RankError<Text> = :unknown_restart_node("ann@example.com")
