@@ -128,3 +128,24 @@ test "at a high damping, a tolerance of twice the rounding limit is met" (
   settings = patient(damping, 2.0 * 1.43e-14 / (1.0 - damping))
   expect Sample(shape, count, seed).checked_rank(settings) is :converged(_)
 }
+
+type RingSize = Int where 1 <= it <= 4
+type Repeats = Int where 20 <= it <= 33
+
+// Equal terms tend to round the same way, so their errors pile up where drawn ones would cancel.
+test "twice the rounding limit is met where a link is repeated many times" (
+  ring: RingSize,
+  repeats: Repeats,
+  first_weight: u8,
+) {
+  var links: List<(Int, Int, F64)> = [(ring, 0, 1.0)]
+  for node in 0..ring {
+    links.push((node, (node + 1) % ring, F64(first_weight)))
+    links.grow_by(repeats, (node, (node + 1) % ring, 1.0))
+  }
+
+  sample = Sample { links, restart: List.filled(ring + 1, 1.0), start: none }
+  for damping in [0.85, 0.99] {
+    expect sample.checked_rank(patient(damping, 2.0 * 1.43e-14 / (1.0 - damping))) is :converged(_)
+  }
+}
