@@ -91,7 +91,7 @@ fn reason_to_stop(settings: Settings, passes: Int, bound: F64) -> Ending? {
   floor = error_bound(settings.damping, 0.0)
   if settings.tolerance < floor and bound <= 2.0 * floor { return :rounding_limit }
 
-  // This comes last, since it tells the caller that more passes would help.
+  // This comes last, since it tells the caller that more passes may help.
   if passes >= settings.max_passes { return :out_of_passes }
   none
 }
