@@ -19,11 +19,17 @@ type Rows { starts: List<Size>, columns: List<u32>, values: List<F64> }
     every i in 0..j { @starts[i] <= @starts[j] }
   }
 
+// The links again, by their source. A node's are the part of both lists from starts[node] up to
+// starts[node + 1]. A chance can round to 0, so it's the weight that says whether a link is open.
+type Exits { starts: List<Size>, targets: List<u32>, is_open: List<Bool> }
+
 pub type Transitions {
   // A node's row has the nodes that link to it, and the chance that a walker there takes that link.
   incoming: Rows,
   // The nodes that have no outgoing link of positive weight.
   dead_ends: List<u32>,
+  // No pass reads these. They're for finding where a walker can get to.
+  exits: Exits,
   // The links that these were made from. Only proofs have them, so they take no memory.
   pub readonly links: ProofOnly<List<Link>>,
 }
@@ -47,6 +53,7 @@ pub fn Transitions.new(node_count: Size, links: [Link]) -> Transitions {
   claim result.node_count() == node_count and identical(result.links, links)
 
   var outgoing = Rows.by_source(node_count, links), dead_ends = List<u32>()
+  is_open = outgoing.values.map(weight => weight > 0.0)
   spec unscaled = outgoing
   for node in 0..node_count {
     invariant every at in outgoing.starts[node]..links.size {
@@ -66,7 +73,34 @@ pub fn Transitions.new(node_count: Size, links: [Link]) -> Transitions {
     every at in 0..unscaled.starts[node] { leads_to(links, unscaled.columns[at]) }
   }
 
-  Transitions { incoming: outgoing.transposed(), dead_ends, links: proof_only(links) }
+  incoming = outgoing.transposed()
+  exits = Exits { starts: take outgoing.starts, targets: take outgoing.columns, is_open }
+  Transitions { incoming, dead_ends, exits, links: proof_only(links) }
+}
+
+// Says for each node whether it's one of the origins, or links of positive weight lead there from
+// one. It takes time in proportion to the nodes and links.
+pub fn Transitions.reachable(self, origins: [Bool]) -> List<Bool> {
+  var reached = copy origins, queue = List<u32>(), done = 0
+  for node, is_origin in origins {
+    if is_origin { queue.push(u32(node)) }
+  }
+
+  // Once every node is reached, the links that are left can add nothing.
+  while done < queue.size < reached.size {
+    node = Int(queue[done])
+    for at in @exits.starts[node]..@exits.starts[node + 1] {
+      target = @exits.targets[at]
+      if not reached[target] and @exits.is_open[at] {
+        reached[target] = true
+        queue.push(target)
+      }
+    }
+
+    done += 1
+  }
+
+  reached
 }
 
 // Returns how much of the scores would arrive at a node if every walker followed a link.

@@ -47,3 +47,17 @@ test "small scores at dead ends aren't lost beside a large one" {
   scores = List.filled_by(4097, node => if node == 0 { 1.0 } else { F64.epsilon() / 2.0 })
   expect Transitions(4097, []).stranded(scores) == 1.0 + 2048.0 * F64.epsilon()
 }
+
+test "links of positive weight are followed forward, however far" {
+  links = [link(3, 1, 1.0), link(1, 0, 2.0), link(0, 3, 1.0), link(0, 2, 0.0), link(4, 3, 1.0)]
+  moves = Transitions(5, links)
+  expect moves.reachable([false, false, false, true, false]) == [true, true, false, true, false]
+  expect moves.reachable([false, false, true, false, false]) == [false, false, true, false, false]
+  expect moves.reachable([false, false, true, false, true]) == [true; 5]
+}
+
+test "a link whose chance rounds to 0 can still be followed" {
+  moves = Transitions(3, [link(0, 1, F64.max_value()), link(0, 2, 5e-324)])
+  expect moves.inflows([1.0, 0.0, 0.0]) == [0.0, 1.0, 0.0]
+  expect moves.reachable([true, false, false]) == [true; 3]
+}
