@@ -210,6 +210,7 @@ pub fn Graph.rank(
   scores = @by_key(found.scores)
   ranking = Ranking { scores, error_bound: found.error_bound, passes: found.passes }
   match found.ending {
+    :settled => panic("a run with no contest has nothing to settle")
     :converged => :converged(ranking)
     :out_of_passes => :out_of_passes(ranking)
     :rounding_limit => :rounding_limit(ranking)

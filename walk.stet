@@ -3,6 +3,7 @@
 import math
 import ./bound { error_bound }
 import ./circling { Stretch, has_stalled }
+import ./places { Contest }
 import ./sums
 import ./transitions { Transitions, leads_to }
 import ./weights { none_negative }
@@ -16,12 +17,19 @@ pub data Settings {
   max_passes: Int = 10_000,
 }
 
-pub type Ending = converged | out_of_passes | rounding_limit
+pub type Ending = settled | converged | out_of_passes | rounding_limit
 
 pub data Run { scores: List<F64>, error_bound: F64, passes: Int, ending: Ending }
 
-// The settings have to be valid, and `restart` and `start` have to come from `normalize`.
-pub fn run(moves: Transitions, restart: [F64], take start: List<F64>, settings: Settings) -> Run {
+// The settings have to be valid, and `restart` and `start` have to come from `normalize`. A contest
+// can end the run sooner, and has no other effect on it.
+pub fn run(
+  moves: Transitions,
+  restart: [F64],
+  take start: List<F64>,
+  settings: Settings,
+  contest: read Contest? = none,
+) -> Run {
   require restart.size == start.size, settings.max_passes >= 1
   proved require restart.size == moves.node_count()
   proved require 0.0 <= settings.damping < 1.0, none_negative(restart), none_negative(start)
@@ -30,8 +38,13 @@ pub fn run(moves: Transitions, restart: [F64], take start: List<F64>, settings: 
   claim never panics except [sums.not_negative, sums.positive, sums.check_total]
   claim result.scores.size == restart.size
   claim 1 <= result.passes <= settings.max_passes
-  claim (result.ending is :converged) == (result.error_bound <= settings.tolerance)
-  claim (result.ending is :out_of_passes) == is_unfinished(settings, result.error_bound)
+  claim (result.ending is :settled)
+    == (contest is some(watched) and watched.is_settled(result.scores, result.error_bound))
+  claim if result.ending is not :settled {
+    (result.ending is :converged) == (result.error_bound <= settings.tolerance)
+      and (result.ending is :out_of_passes) == is_unfinished(settings, result.error_bound)
+  }
+
   claim if result.ending is :out_of_passes { result.passes == settings.max_passes }
 
   claim shuns_outsiders(moves, restart, result.scores)
@@ -68,7 +81,8 @@ pub fn run(moves: Transitions, restart: [F64], take start: List<F64>, settings: 
     change = consume_distance(scores, edit next)
 
     bound = error_bound(settings.damping, change)
-    if reason_to_stop(settings, passes, bound) is some(ending) {
+    is_settled = contest is some(watched) and watched.is_settled(scores, bound)
+    if reason_to_stop(settings, passes, bound, is_settled) is some(ending) {
       sums.check_total(scores)
       return Run { scores, error_bound: bound, passes, ending }
     }
@@ -84,7 +98,8 @@ pub fn run(moves: Transitions, restart: [F64], take start: List<F64>, settings: 
   }
 }
 
-fn reason_to_stop(settings: Settings, passes: Int, bound: F64) -> Ending? {
+fn reason_to_stop(settings: Settings, passes: Int, bound: F64, is_settled: Bool) -> Ending? {
+  if is_settled { return :settled }
   if bound <= settings.tolerance { return :converged }
 
   // Not even a pass that changed nothing would meet the tolerance, and it would gain little.

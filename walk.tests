@@ -41,6 +41,13 @@ test "a run that's out of passes says so, and its bound holds" {
   expect true_error(found) <= found.error_bound and found.error_bound.is_near(0.25, 1e-13)
 }
 
+test "a run stops at the first pass that settles its contest, whatever else would end it" {
+  // The gap is 1/4 after one pass, which is just under the bound, and 3/16 after two.
+  settings = Settings { damping: 0.5, tolerance: each(0.0, 0.1), max_passes: each(2, 100) }
+  found = run(one_link(), [0.5, 0.5], [0.5, 0.5], settings, Contest([true, true], 1))
+  expect found == Run { ..run_one_link(0.0, 2), ending: :settled }
+}
+
 // A half, and then 4,096 scores that a plain sum would round away one by one.
 fn half_and_dust() -> List<F64> {
   List.filled_by(4097, node => if node == 0 { 0.5 } else { F64.epsilon() / 4.0 })
