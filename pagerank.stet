@@ -192,6 +192,27 @@ pub fn Graph.rank(
     }
   }
 
+  (jumps, first_scores) = @prepare(settings, restart, start)
+  found = walk.run(@moves, jumps, first_scores, settings)
+
+  scores = @by_key(found.scores)
+  ranking = Ranking { scores, error_bound: found.error_bound, passes: found.passes }
+  match found.ending {
+    :settled => panic("a run with no contest has nothing to settle")
+    :converged => :converged(ranking)
+    :out_of_passes => :out_of_passes(ranking)
+    :rounding_limit => :rounding_limit(ranking)
+  }
+}
+
+// Checks a run's arguments, and returns where its walkers jump to and the scores that it starts
+// from.
+fn Graph.prepare(
+  self,
+  settings: Settings,
+  restart: read Map<K, F64>?,
+  start: read Map<K, F64>?,
+) -> (List<F64>, List<F64>) fails RankError<K> {
   if @nodes.is_empty() { fail :no_nodes }
   if not 0.0 <= settings.damping < 1.0 { fail :bad_damping }
   if not settings.tolerance >= 0.0 { fail :bad_tolerance }
@@ -205,16 +226,8 @@ pub fn Graph.rank(
 
   if not normalize(edit jumps) { fail :nowhere_to_restart }
   warm = if start is some(earlier) { @warm_start(earlier) } else { none }
-  found = walk.run(@moves, jumps, warm else copy jumps, settings)
-
-  scores = @by_key(found.scores)
-  ranking = Ranking { scores, error_bound: found.error_bound, passes: found.passes }
-  match found.ending {
-    :settled => panic("a run with no contest has nothing to settle")
-    :converged => :converged(ranking)
-    :out_of_passes => :out_of_passes(ranking)
-    :rounding_limit => :rounding_limit(ranking)
-  }
+  first_scores = warm else copy jumps
+  (jumps, first_scores)
 }
 
 fn Graph.restart_weights(self, restart: Map<K, F64>) -> List<F64> fails RankError<K> {
