@@ -6,6 +6,7 @@
 
 pub module
 
+import ./places { Contest }
 import ./sums
 import ./transitions { Link, Transitions, leads_to }
 import ./walk
@@ -40,6 +41,33 @@ pub type Outcome<K: Key + Copy + Owned> =
   // The tolerance is below what rounding allows, which is about 1.4e-14 / (1 - damping), and the
   // bound has come within twice that.
   | rounding_limit(Ranking<K>)
+
+// A candidate on a short list. Its true place among all the candidates, listed or not and counting
+// from 1, is between its best and worst places.
+pub data Entry<K: Key + Copy + Owned> { key: K, score: F64, best_place: Int, worst_place: Int }
+
+pub data Shortlist<K: Key + Copy + Owned> {
+  // The highest score comes first. Equal scores keep the order that their nodes were added in.
+  entries: List<Entry<K>>,
+  // This is for all of the graph's scores together, as in a Ranking.
+  error_bound: F64,
+  passes: Int,
+}
+
+// How a run for a short list ended. The places hold in every case.
+pub type ShortlistOutcome<K: Key + Copy + Owned> =
+  // Each entry's best and worst places are the same, whether or not the tolerance was met.
+  | settled(Shortlist<K>)
+  // In the other cases some place is in doubt, and the run ended just as a ranking would have.
+  | converged(Shortlist<K>)
+  | out_of_passes(Shortlist<K>)
+  | rounding_limit(Shortlist<K>)
+
+pub data BadLength {}
+
+BadLength is Shown {
+  fn text(self) -> Text { "a short list's length has to be at least 0" }
+}
 
 pub data BadWeight {}
 
@@ -205,6 +233,69 @@ pub fn Graph.rank(
   }
 }
 
+// Lists the `length` candidates with the highest scores, or all of them if there are fewer, and
+// stops as soon as their places are sure. `settings`, `restart` and `start` are as for `rank`.
+//
+// A node is a candidate if a walker can reach it, it isn't in `leave_out`, and it's in `among` if
+// that's given. Keys that aren't in the graph are ignored. Walkers still pass through every node.
+pub fn Graph.shortlist(
+  self,
+  length: Int,
+  settings: Settings = Settings {},
+  restart: read Map<K, F64>? = none,
+  start: read Map<K, F64>? = none,
+  leave_out: [K] = [],
+  among: [K]? = none,
+) -> ShortlistOutcome<K> fails RankError<K> | BadLength {
+  (jumps, first_scores) = @prepare(settings, restart, start)
+  if length < 0 { fail BadLength {} }
+
+  var is_candidate = @visited(settings.damping, restart)
+  for node, is_allowed in @allowed(leave_out, among) {
+    if not is_allowed { is_candidate[node] = false }
+  }
+
+  contest = Contest(is_candidate, length)
+  found = walk.run(@moves, jumps, first_scores, settings, contest)
+
+  entries = contest.placings(found.scores, found.error_bound).map(placing => Entry {
+    key: copy @nodes.key_at(placing.node),
+    score: found.scores[placing.node],
+    best_place: placing.best,
+    worst_place: placing.worst,
+  })
+
+  list = Shortlist { entries, error_bound: found.error_bound, passes: found.passes }
+  match found.ending {
+    :settled => :settled(list)
+    :converged => :converged(list)
+    :out_of_passes => :out_of_passes(list)
+    :rounding_limit => :rounding_limit(list)
+  }
+}
+
+// Says for each node whether its exact score is above 0. A run's scores can't tell, and nor can the
+// normalized restart weights, since a small share may round to 0.
+fn Graph.visited(self, damping: F64, restart: read Map<K, F64>?) -> List<Bool> fails RankError<K> {
+  chosen = restart else return List.filled(@nodes.size, true)
+  origins = @restart_weights(chosen).map(weight => weight > 0.0)
+  if damping > 0.0 { @moves.reachable(origins) } else { origins }
+}
+
+// Says for each node whether the caller allows it to be listed.
+fn Graph.allowed(self, leave_out: [K], among: [K]?) -> List<Bool> {
+  var is_allowed = List.filled(@nodes.size, among is none)
+  if among is some(keys) { @mark(keys, true, edit is_allowed) }
+  @mark(leave_out, false, edit is_allowed)
+  is_allowed
+}
+
+fn Graph.mark(self, keys: [K], value: Bool, edit marks: [Bool]) {
+  for key in keys {
+    if @nodes.position(key) is some(node) { marks[node] = value }
+  }
+}
+
 // Checks a run's arguments, and returns where its walkers jump to and the scores that it starts
 // from.
 fn Graph.prepare(
@@ -296,6 +387,13 @@ fn Graph.by_key(self, scores: [F64]) -> Map<K, F64> {
 pub fn Outcome.best_effort(take self) -> Ranking<K> {
   match take self {
     :converged(ranking) | :out_of_passes(ranking) | :rounding_limit(ranking) => ranking
+  }
+}
+
+// Returns the list whether or not it's settled, so look at its entries' places.
+pub fn ShortlistOutcome.best_effort(take self) -> Shortlist<K> {
+  match take self {
+    :settled(list) | :converged(list) | :out_of_passes(list) | :rounding_limit(list) => list
   }
 }
 

@@ -1,0 +1,143 @@
+// Short lists, on graphs that are small enough to follow by hand.
+
+import pagerank { BadLength, Builder, Graph, Settings, ShortlistOutcome }
+
+fn graph_of(links: [(Str, Str, F64)]) -> Graph<Text> {
+  var builder = Builder<Text>.new()
+  for (source, target, weight) in links { builder.add_link(source, target, weight) }
+  builder.build()
+}
+
+fn shop() -> Graph<Text> {
+  graph_of([
+    ("tent", "stove", 30.0),
+    ("tent", "lamp", 10.0),
+    ("stove", "fuel", 45.0),
+    ("stove", "kettle", 15.0),
+    ("kettle", "mug", 20.0),
+    ("kettle", "tea", 25.0),
+    ("tea", "mug", 12.0),
+    ("mug", "tea", 8.0),
+    ("lamp", "fuel", 5.0),
+  ])
+}
+
+fn only(key: Str) -> Map<Text, F64> { Map<Text, F64>.of_pairs([(key, 1.0)]) }
+
+fn budget(max_passes: Int) -> Settings { Settings { max_passes } }
+
+fn entries(outcome: ShortlistOutcome<Text>) -> Text {
+  outcome.best_effort().entries
+    .map(entry => "{entry.key} {entry.score.to_fixed(4)} {entry.best_place}-{entry.worst_place}")
+    .join(", ")
+}
+
+test "a list stops when it's settled, even on the budget's last pass" {
+  outcome = shop().shortlist(3, budget(each(10_000, 39)), only("tent"), leave_out: ["tent"])
+  expect entries(outcome) == "stove 0.1908 1-1, fuel 0.1757 2-2, tea 0.1159 3-3"
+  expect outcome is :settled(list) and list.passes == 39
+  expect shop().rank(restart: only("tent")).best_effort().passes == 116
+}
+
+test "a close pair takes a while to settle" {
+  outcome = shop().shortlist(2)
+  expect entries(outcome) == "tea 0.3598 1-1, mug 0.3573 2-2"
+  expect outcome is :settled(list) and list.passes == 27
+}
+
+test "a list that's cut short says which places are doubtful, even beyond its end" {
+  (two, one) = (shop().shortlist(2, budget(10)), shop().shortlist(1, budget(10)))
+  expect entries(two) == "mug 0.3571 1-2, tea 0.3568 1-2"
+  expect two is :out_of_passes(list) and list.error_bound.to_fixed(4) == "0.0449"
+  expect entries(one) == "mug 0.3571 1-2" and one is :out_of_passes(_)
+}
+
+test "a trace from a warm start doesn't make a candidate" {
+  (restart, start) = (only("kettle"), shop().rank().best_effort().scores)
+  outcome = shop().shortlist(5, Settings {}, restart, start, leave_out: ["kettle"])
+  expect entries(outcome) == "tea 0.4292 1-1, mug 0.4208 2-2"
+  expect outcome is :settled(list) and list.passes == 18
+
+  hurried = shop().shortlist(5, budget(1), restart, start, leave_out: ["kettle"])
+  expect entries(hurried) == "tea 0.3255 1-2, mug 0.3232 1-2" and hurried is :out_of_passes(_)
+  traces = shop().rank(budget(1), restart, start).best_effort().scores
+  expect traces["stove"] > 0.0 and traces["lamp"] > 0.0 and traces["fuel"] > 0.0
+}
+
+fn fork() -> Graph<Text> {
+  graph_of([("a", "c", 2.0), ("a", "b", 2.0), ("a", "d", 1.0)])
+}
+
+test "a list with a true tie ends as the ranking does" {
+  expected = "a 0.5405 1-1, c 0.1838 2-3, b 0.1838 2-3, d 0.0919 4-4"
+  outcome = fork().shortlist(4, restart: only("a"))
+  expect entries(outcome) == expected and outcome is :converged(list) and list.passes == 143
+  expect fork().rank(restart: only("a")) is :converged(ranking) and ranking.passes == 143
+
+  finest = fork().shortlist(4, Settings { tolerance: 0.0 }, only("a"))
+  expect entries(finest) == expected and finest is :rounding_limit(_)
+}
+
+test "a tie with a node that's left out doesn't matter" {
+  outcome = fork().shortlist(4, restart: only("a"), leave_out: ["c"])
+  expect entries(outcome) == "a 0.5440 1-1, b 0.1824 2-2, d 0.0912 3-3"
+  expect outcome is :settled(list) and list.passes == 30
+}
+
+test "leaving out wins over choosing among, and unknown keys are ignored" {
+  outcome = shop()
+    .shortlist(Int.max_value(), restart: only("tent"), leave_out: ["fuel", "paddle"], among: [
+      "lamp", "kettle", "fuel", "canoe",
+    ])
+
+  expect entries(outcome) == "lamp 0.0639 1-1, kettle 0.0405 2-2"
+  expect outcome is :settled(list) and list.passes == 28
+}
+
+fn chain() -> Graph<Text> {
+  graph_of([("a", "b", 1.0), ("b", "c", 1.0), ("c", "d", 1.0), ("a", "e", 0.0)])
+}
+
+test "a node that a walker can reach is a candidate before any score gets there" {
+  outcome = chain().shortlist(9, budget(1), only("a"))
+  expect entries(outcome) == "b 0.8500 1-4, a 0.1500 1-4, c 0.0000 1-4, d 0.0000 1-4"
+  expect outcome is :out_of_passes(_)
+}
+
+test "with no damping, a walker only reaches where it restarts" {
+  outcome = chain().shortlist(9, Settings { damping: each(0.0, -0.0) }, only("a"))
+  expect entries(outcome) == "a 1.0000 1-1" and outcome is :settled(list) and list.passes == 1
+}
+
+test "a share that's too small for a float still makes a candidate" {
+  graph =
+    graph_of([("a", "a", F64.max_value()), ("a", "b", 5e-324), ("c", "d", 1.0), ("e", "a", 1.0)])
+  restart = Map<Text, F64>.of_pairs([("a", F64.max_value()), ("c", 5e-324), ("e", 0.0)])
+  expect entries(graph.shortlist(9, restart: restart))
+    == "a 1.0000 1-1, b 0.0000 2-4, c 0.0000 2-4, d 0.0000 2-4"
+}
+
+test "an empty list is settled after one pass" {
+  for outcome in [shop().shortlist(0), shop().shortlist(5, among: [])] {
+    expect outcome is :settled(list) and list.entries.is_empty() and list.passes == 1
+  }
+}
+
+test "a negative length is refused" {
+  expect shop().shortlist(each(-1, Int.min_value())) fails BadLength {}
+  expect "{BadLength {}}" == "a short list's length has to be at least 0"
+}
+
+test "what a ranking refuses is refused in the same way, whatever the length" {
+  length = each(0, 3, -1)
+  (negative, zero) =
+    (Map<Text, F64>.of_pairs([("tea", -1.0)]), Map<Text, F64>.of_pairs([("tea", 0.0)]))
+  expect shop().shortlist(length, restart: only("canoe")) fails :unknown_restart_node("canoe")
+  expect shop().shortlist(length, restart: negative) fails :bad_restart_weight("tea")
+  expect shop().shortlist(length, restart: zero) fails :nowhere_to_restart
+  expect shop().shortlist(length, start: negative) fails :bad_start_score("tea")
+  expect shop().shortlist(length, Settings { damping: 1.0 }) fails :bad_damping
+  expect shop().shortlist(length, Settings { tolerance: -1.0 }) fails :bad_tolerance
+  expect shop().shortlist(length, budget(0)) fails :bad_max_passes
+  expect graph_of([]).shortlist(length) fails :no_nodes
+}
