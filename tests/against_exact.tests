@@ -4,6 +4,7 @@ import math
 import pagerank { Builder, Graph, Outcome, Settings }
 import random
 import ./exact
+import ./plain_list
 
 const node_count = 4
 
@@ -56,12 +57,16 @@ fn Case.settings(self) -> Settings {
   Settings { damping: @damping.value, tolerance: @tolerance.value, max_passes: @budget }
 }
 
+fn Case.solve(self, restart: [F64]) -> exact.Exact {
+  links = @links.map(((source, target, weight)) => (Int(source), Int(target), weight.value))
+  exact.solve(links, restart, @damping.value)
+}
+
 // Expects all that a result promises.
 fn Case.check(self, outcome: Outcome<Int>, restart: [F64]) {
   ranking = outcome.best_effort()
   scores = ranking.scores.values()
-  links = @links.map(((source, target, weight)) => (Int(source), Int(target), weight.value))
-  expect exact.solve(links, restart, @damping.value).is_within(ranking.error_bound, scores)
+  expect @solve(restart).is_within(ranking.error_bound, scores)
   expect scores.all(score => score >= 0.0) and math.exact_sum(scores).is_near(1.0, 1e-14)
   expect (outcome is :converged(_)) == (ranking.error_bound <= @tolerance.value)
   expect 1 <= ranking.passes <= @budget
@@ -144,4 +149,50 @@ test "the bound holds down to the rounding limit, with many blocks of links" (se
   outcome = case.graph().rank(case.settings())
   expect outcome is :rounding_limit(_)
   case.check(outcome, [1.0; node_count])
+}
+
+// The last of these isn't in the graph.
+type AnyKey = Int where 0 <= it <= node_count
+type Length = Int where 0 <= it <= node_count + 1
+
+data Request {
+  length: Length,
+  restart: Weights?,
+  start: Weights?,
+  leave_out: AnyKey?,
+  among: List<AnyKey>?,
+}
+
+test "a short list is the plain one, and its entries' true places are as it says" (
+  case: Case,
+  request: Request,
+) {
+  (restart, start) = (request.restart.map(keyed), request.start.map(keyed))
+  leave_out: List<Int> = if request.leave_out is some(key) { [key] } else { [] }
+  among = request.among.map(keys => keys.map(key => Int(key)))
+  (graph, settings) = (case.graph(), case.settings())
+  weights = values(request.restart else [:one; node_count])
+  if weights.all(weight => weight == 0.0) {
+    expect graph.shortlist(request.length, settings, restart) fails :nowhere_to_restart
+    return
+  }
+
+  truth = case.solve(weights).numerators
+  candidates = List.filled_by(node_count, node => Int(node)).filter(node => {
+    not truth[node].is_zero() and not leave_out.has(node) and (among?.has(node) else true)
+  })
+
+  outcome = graph.shortlist(request.length, settings, restart, start, leave_out, among)
+  expect outcome == plain_list.shortlist(candidates, request.length, case.budget, max_passes => {
+    graph.rank(Settings { ..settings, max_passes }, restart, start)
+  })
+
+  list = outcome.best_effort()
+  expect list.passes <= graph.rank(settings, restart, start).best_effort().passes
+  for entry in list.entries {
+    // These are its true places if it wins every exact tie, and if it loses every one.
+    expect entry.best_place
+      <= 1 + candidates.count(node => truth[node].compare(truth[entry.key]) > 0)
+    expect entry.worst_place >= candidates.count(node => truth[node].compare(truth[entry.key]) >= 0)
+  }
 }

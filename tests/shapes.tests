@@ -1,9 +1,10 @@
 // Checks the bound on generated graphs of up to 300 nodes, in shapes that four nodes can't take.
 
 import math
-import pagerank { Builder, Outcome, Settings }
+import pagerank { Builder, Graph, Outcome, Settings }
 import random
 import ./exact
+import ./plain_list
 
 type Shape = sparse | hubs | mostly_dead_ends | two_sides | ring_with_tails | chain
 
@@ -49,13 +50,17 @@ fn keyed(values: [F64]) -> Map<Int, F64> {
   Map.of_pairs(List.filled_by(values.size, node => (Int(node), values[node])))
 }
 
-// Ranks the sample, and expects its scores to be all that a result promises.
-fn Sample.checked_rank(self, settings: Settings) -> Outcome<Int> {
+fn Sample.graph(self) -> Graph<Int> {
   var builder = Builder<Int>.new()
   for node in 0..@restart.size { builder.add_node(node) }
   for (source, target, amount) in @links { builder.add_link(source, target, amount) }
+  builder.build()
+}
+
+// Ranks the sample, and expects its scores to be all that a result promises.
+fn Sample.checked_rank(self, settings: Settings) -> Outcome<Int> {
   start = @start.map(earlier => keyed(earlier))
-  outcome = builder.build().rank(settings, keyed(@restart), start)
+  outcome = @graph().rank(settings, keyed(@restart), start)
 
   ranking = outcome.best_effort()
   scores = ranking.scores.values()
@@ -148,4 +153,29 @@ test "twice the rounding limit is met where a link is repeated many times" (
   for damping in [0.85, 0.99] {
     expect sample.checked_rank(patient(damping, 2.0 * 1.43e-14 / (1.0 - damping))) is :converged(_)
   }
+}
+
+type ShortBudget = Int where 1 <= it <= 30
+
+test "a short list is the plain one" (
+  shape: Shape,
+  count: NodeCount,
+  seed: u32,
+  budget: ShortBudget,
+) {
+  var rng = random.new(seed)
+  sample = Sample(shape, count, seed)
+  (damping, length) = ([0.3, 0.85, 0.9999999999999999][rng.below(3)], [1, 3, 40][rng.below(3)])
+  leave_out = List.filled_by(count / 4, _ => Int(rng.below(count)))
+  reached = sample.reachable()
+  candidates = List
+    .filled_by(count, node => Int(node))
+    .filter(node => reached[node] and not leave_out.has(node))
+
+  (graph, restart, start) = (sample.graph(), keyed(sample.restart), sample.start.map(keyed))
+  settings = Settings { damping, max_passes: budget }
+  expect graph.shortlist(length, settings, restart, start, leave_out)
+    == plain_list.shortlist(candidates, length, budget, max_passes => {
+      graph.rank(Settings { damping, max_passes }, restart, start)
+    })
 }
