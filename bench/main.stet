@@ -27,5 +27,17 @@ fn main() -> u8 {
 
   Console.print("add {added - started}, build {built - added}, rank {ranked - built}")
   Console.print("{ranking.passes} passes, with an error bound of {ranking.error_bound}")
+
+  // This customer bought the node that most links lead to.
+  bought = node_count - 1
+  restart = Map<Int, F64>.of_pairs([(bought, 1.0)])
+  asked = Clock.monotonic()
+  personal = graph.rank(restart: restart).best_effort()
+  answered = Clock.monotonic()
+  list = graph.shortlist(10, restart: restart, leave_out: [bought]).best_effort()
+  listed = Clock.monotonic()
+
+  Console.print("a personal ranking {answered - asked}, in {personal.passes} passes")
+  Console.print("its best ten {listed - answered}, in {list.passes} passes")
   0
 }

@@ -1,4 +1,4 @@
-// Ranks three graphs of a million nodes whose exact answers have a formula.
+// Ranks and shortlists graphs of a million nodes whose exact answers have a formula.
 import math
 import pagerank { Builder, Ranking, Settings }
 
@@ -12,6 +12,7 @@ fn main() {
   check_star()
   check_ring()
   check_no_links()
+  check_short_lists()
 }
 
 // Every node links to node 0, which is a dead end.
@@ -47,6 +48,29 @@ fn check_no_links() {
   :converged(ranking) = outcome else panic("the graph with no links didn't converge")
 
   check(ranking, _ => 1.0 / F64(node_count))
+}
+
+// Each node links to the one before it, and the walker restarts at the last but one. So the exact
+// scores fall from there, however far below the smallest float, and only the last node's is 0.
+fn check_short_lists() {
+  var builder = Builder<Int>.new()
+  for node in 1..node_count { builder.add_link(node, node - 1) }
+  (graph, first) = (builder.build(), node_count - 2)
+  (settings, restart) = (Settings { damping, tolerance }, Map<Int, F64>.of_pairs([(first, 1.0)]))
+
+  :settled(ten) = graph.shortlist(10, settings, restart) else panic("the ten didn't settle")
+  :converged(all) =
+    graph.shortlist(Int.max_value(), settings, restart) else panic("the whole list didn't converge")
+  Console.print("{ten.passes} passes for ten, and {all.passes} for all")
+  if ten.entries.size != 10 or all.entries.size != node_count - 1 {
+    panic("a list's size is wrong")
+  }
+
+  if ten.passes >= all.passes { panic("the ten didn't stop early") }
+  for entry in ten.entries + all.entries {
+    place = 1 + first - entry.key
+    if not entry.best_place <= place <= entry.worst_place { panic("a true place is left out") }
+  }
 }
 
 fn check(ranking: Ranking<Int>, exact: fn(Int) -> F64) {

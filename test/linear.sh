@@ -5,7 +5,7 @@ set -eu
 
 # Prints the work of one run.
 work() {
-  stet eval tests/linear.tests --cost "build_and_rank(:$1, $2, $3, $4)" |
+  stet eval tests/linear.tests --cost "$1(:$2, $3, $4, $5)" |
     sed -n 's/.* \([0-9][0-9]*\) units of work.*/\1/p' | grep .
 }
 
@@ -20,11 +20,25 @@ check() {
 
 for shape in ring hub dead_ends repeated_links scattered; do
   for damping in 0.85 0.9999999999999999; do
-    small_first=$(work $shape $damping 1000 1)
-    large_first=$(work $shape $damping 16000 1)
-    small_all=$(work $shape $damping 1000 5)
-    large_all=$(work $shape $damping 16000 5)
+    small_first=$(work build_and_rank $shape $damping 1000 1)
+    large_first=$(work build_and_rank $shape $damping 16000 1)
+    small_all=$(work build_and_rank $shape $damping 1000 5)
+    large_all=$(work build_and_rank $shape $damping 16000 5)
     check "$shape at $damping, building and one pass" "$small_first" "$large_first"
     check "$shape at $damping, four more" $((small_all - small_first)) $((large_all - large_first))
+  done
+
+  for length in 10 1000000; do
+    small_first=$(work build_and_list $shape $length 1000 1)
+    large_first=$(work build_and_list $shape $length 16000 1)
+    small_all=$(work build_and_list $shape $length 1000 5)
+    large_all=$(work build_and_list $shape $length 16000 5)
+    check "$shape, four more for a list of $length" \
+      $((small_all - small_first)) $((large_all - large_first))
+
+    # The places of a long list take a binary search each, once the passes are over.
+    if [ $length = 10 ]; then
+      check "$shape, building and one pass for it" "$small_first" "$large_first"
+    fi
   done
 done

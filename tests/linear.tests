@@ -1,12 +1,10 @@
 // The runs whose work test/linear.sh counts. Each graph's nodes and links grow in step with `size`.
 
-import pagerank { Builder, Settings }
+import pagerank { Builder, Graph, Settings }
 
 type Shape = ring | hub | dead_ends | repeated_links | scattered
 
-// Builds a graph and ranks it, and returns the number of passes. At the higher damping, some of
-// the runs stall almost at once.
-fn build_and_rank(shape: Shape, damping: F64, size: Size, max_passes: Int) -> Int {
+fn build(shape: Shape, size: Size) -> Graph<Int> {
   var builder = Builder<Int>.new()
   for node in 0..size {
     match shape {
@@ -21,13 +19,30 @@ fn build_and_rank(shape: Shape, damping: F64, size: Size, max_passes: Int) -> In
     }
   }
 
+  builder.build()
+}
+
+// Builds a graph and ranks it, and returns the number of passes. At the higher damping, some of
+// the runs stall almost at once.
+fn build_and_rank(shape: Shape, damping: F64, size: Size, max_passes: Int) -> Int {
   restart = Map<Int, F64>.of_pairs([(0, 1.0)])
   settings = Settings { damping, tolerance: 0.0, max_passes }
-  builder.build().rank(settings, restart).best_effort().passes
+  build(shape, size).rank(settings, restart).best_effort().passes
+}
+
+// The same for a short list. It starts from jumbled scores, so that there's something to sort.
+fn build_and_list(shape: Shape, length: Int, size: Size, max_passes: Int) -> Int {
+  restart = Map<Int, F64>.of_pairs([(0, 1.0)])
+  start = Map.of_pairs(List.filled_by(size, node => (Int(node), F64(node * 7919 % size))))
+  build(shape, size).shortlist(length, Settings { max_passes }, restart, start).best_effort().passes
 }
 
 test "the runs that are counted take all their passes" {
   expect build_and_rank(each(Shape.all), each(0.85, 0.9999999999999999), 1000, 5) == 5
+}
+
+test "so do the short lists" {
+  expect build_and_list(each(Shape.all), each(10, 1_000_000), 1000, 5) == 5
 }
 
 test "one of them stalls, and is steadied within those passes" {
