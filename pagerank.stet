@@ -6,9 +6,9 @@
 
 pub module
 
-import ./places { Contest }
+import ./places { Contest, Placing, are_numbers, have_scores }
 import ./sums
-import ./transitions { Link, Transitions, leads_to }
+import ./transitions { Link, Transitions, is_reachable, leads_to }
 import ./walk
 import ./weights { is_weight, none_negative, normalize }
 
@@ -247,24 +247,74 @@ pub fn Graph.shortlist(
   leave_out: [K] = [],
   among: [K]? = none,
 ) -> ShortlistOutcome<K> fails RankError<K> | BadLength {
+  claim terminates
+  claim never panics except [sums.not_negative, sums.positive, sums.check_total]
+  claim succeeds
+    == (@node_count() > 0 and is_valid(settings) and @accepts(restart, start) and length >= 0)
+
+  // Nothing is offered that was ruled out, or that no walker can reach.
+  claim if succeeds {
+    every entry in result.best_effort().entries {
+      is_allowed(entry.key, leave_out, among)
+        and @nodes.position(entry.key) is some(node)
+        and @is_visited(node, settings.damping, restart)
+    }
+  }
+
+  // The list is short only when the candidates run out.
+  spec candidates = @candidates(settings.damping, restart, leave_out, among)
+  claim if succeeds {
+    result.best_effort().entries.size == min(length, candidates.size)
+  }
+
+  // It makes one run, with these settings and candidates, and reports just what that found.
+  claim walk.run.calls.size <= 1
+  claim if succeeds {
+    last walk.run(moves: moves, settings: used, contest: watched) returned found
+      and identical((moves, used), (@moves, settings))
+      and watched is some(held)
+      and held.candidates.map(node => Int(node)) == candidates
+      and @names(
+        result.best_effort().entries,
+        held.placings(found.scores, found.error_bound),
+        found.scores,
+      )
+      and identical(result.best_effort().error_bound, found.error_bound)
+      and result.best_effort().passes == found.passes
+      and (result is :settled(_)) == held.is_settled(found.scores, found.error_bound)
+  }
+
+  // It says "settled" just when no place is in doubt. That there's no NaN is checked by the run.
+  claim if succeeds {
+    every walk.run(_, _, _, _, _) returned found {
+      if are_numbers(found.scores) and found.error_bound >= 0.0 {
+        (result is :settled(_)) == are_sure(result.best_effort().entries)
+      }
+    }
+  }
+
+  claim if succeeds { 1 <= result.best_effort().passes <= settings.max_passes }
+  claim if succeeds {
+    match result {
+      :settled(_) => true
+      :converged(shown) => shown.error_bound <= settings.tolerance
+      :out_of_passes(shown) => {
+        walk.is_unfinished(settings, shown.error_bound) and shown.passes == settings.max_passes
+      }
+      :rounding_limit(shown) => {
+        not shown.error_bound <= settings.tolerance
+          and walk.is_at_limit(settings, shown.error_bound)
+      }
+    }
+  }
+
   (jumps, first_scores) = @prepare(settings, restart, start)
   if length < 0 { fail BadLength {} }
 
-  var is_candidate = @visited(settings.damping, restart)
-  for node, is_allowed in @allowed(leave_out, among) {
-    if not is_allowed { is_candidate[node] = false }
-  }
-
-  contest = Contest(is_candidate, length)
+  contest = @contest(length, settings.damping, restart, leave_out, among)
   found = walk.run(@moves, jumps, first_scores, settings, contest)
 
-  entries = contest.placings(found.scores, found.error_bound).map(placing => Entry {
-    key: copy @nodes.key_at(placing.node),
-    score: found.scores[placing.node],
-    best_place: placing.best,
-    worst_place: placing.worst,
-  })
-
+  entries = @entries(contest, found)
   list = Shortlist { entries, error_bound: found.error_bound, passes: found.passes }
   match found.ending {
     :settled => :settled(list)
@@ -274,9 +324,67 @@ pub fn Graph.shortlist(
   }
 }
 
+fn Graph.contest(
+  self,
+  length: Int,
+  damping: F64,
+  restart: read Map<K, F64>?,
+  leave_out: [K],
+  among: [K]?,
+) -> Contest fails RankError<K> {
+  proved require length >= 0
+
+  claim if @accepts(restart, none) { succeeds }
+  claim if succeeds {
+    result.candidates.map(node => Int(node)) == @candidates(damping, restart, leave_out, among)
+      and result.length == min(length, result.candidates.size)
+      and every node in result.candidates {
+        node < @nodes.size
+          and is_allowed(@nodes.key_at(node), leave_out, among)
+          and @is_visited(node, damping, restart)
+      }
+  }
+
+  (visited, allowed) = (@visited(damping, restart), @allowed(leave_out, among))
+  Contest(List.filled_by(@nodes.size, node => visited[node] and allowed[node]), length)
+}
+
+fn Graph.entries(self, contest: Contest, found: walk.Run) -> List<Entry<K>> {
+  proved require found.scores.size == @nodes.size, have_scores(contest.candidates, found.scores)
+
+  claim terminates
+  claim never panics
+  claim @names(result, contest.placings(found.scores, found.error_bound), found.scores)
+  claim if are_numbers(found.scores) and found.error_bound >= 0.0 {
+    contest.is_settled(found.scores, found.error_bound) == are_sure(result)
+  }
+
+  placings = contest.placings(found.scores, found.error_bound)
+  proof places.settled_means_sure(contest, found.scores, found.error_bound, placings)
+  entries = placings.map(placing => Entry {
+    key: copy @nodes.key_at(placing.node),
+    score: found.scores[placing.node],
+    best_place: placing.best,
+    worst_place: placing.worst,
+  })
+
+  prove every at, placing in placings {
+    (placing.best == placing.worst) == (entries[at].best_place == entries[at].worst_place)
+  }
+
+  prove are_sure(entries) == every placing in placings { placing.best == placing.worst }
+  entries
+}
+
 // Says for each node whether its exact score is above 0. A run's scores can't tell, and nor can the
 // normalized restart weights, since a small share may round to 0.
 fn Graph.visited(self, damping: F64, restart: read Map<K, F64>?) -> List<Bool> fails RankError<K> {
+  claim if @accepts(restart, none) { succeeds }
+  claim if succeeds {
+    result.size == @nodes.size
+      and every node in 0..@nodes.size { result[node] == @is_visited(node, damping, restart) }
+  }
+
   chosen = restart else return List.filled(@nodes.size, true)
   origins = @restart_weights(chosen).map(weight => weight > 0.0)
   if damping > 0.0 { @moves.reachable(origins) } else { origins }
@@ -284,13 +392,24 @@ fn Graph.visited(self, damping: F64, restart: read Map<K, F64>?) -> List<Bool> f
 
 // Says for each node whether the caller allows it to be listed.
 fn Graph.allowed(self, leave_out: [K], among: [K]?) -> List<Bool> {
-  var is_allowed = List.filled(@nodes.size, among is none)
-  if among is some(keys) { @mark(keys, true, edit is_allowed) }
-  @mark(leave_out, false, edit is_allowed)
-  is_allowed
+  claim result.size == @nodes.size
+  claim every node in 0..@nodes.size {
+    result[node] == is_allowed(@nodes.key_at(node), leave_out, among)
+  }
+
+  var marks = List.filled(@nodes.size, among is none)
+  if among is some(keys) { @mark(keys, true, edit marks) }
+  @mark(leave_out, false, edit marks)
+  marks
 }
 
 fn Graph.mark(self, keys: [K], value: Bool, edit marks: [Bool]) {
+  proved require marks.size == @nodes.size
+
+  claim every node in 0..marks.size {
+    marks[node] == if keys.has(@nodes.key_at(node)) { value } else { (old marks)[node] }
+  }
+
   for key in keys {
     if @nodes.position(key) is some(node) { marks[node] = value }
   }
@@ -417,6 +536,44 @@ spec fn Graph.reports(self, ranking: Ranking<K>, found: walk.Run) -> Bool {
     and identical(ranking.scores.values(), found.scores)
     and identical(ranking.error_bound, found.error_bound)
     and ranking.passes == found.passes
+}
+
+// Whether these entries are just those placings, with their nodes' keys and scores.
+spec fn Graph.names(self, entries: [Entry<K>], placings: [Placing], scores: [F64]) -> Bool {
+  entries.size == placings.size and every at, entry in entries {
+    @nodes.position(entry.key) == Int(placings[at].node)
+      and identical(scores.get(placings[at].node), some(entry.score))
+      and (entry.best_place, entry.worst_place) == (placings[at].best, placings[at].worst)
+  }
+}
+
+spec fn are_sure<K: Key + Copy + Owned>(entries: [Entry<K>]) -> Bool {
+  every entry in entries { entry.best_place == entry.worst_place }
+}
+
+spec fn is_allowed<K: Key>(key: K, leave_out: [K], among: [K]?) -> Bool {
+  not leave_out.has(key) and if among is some(keys) { keys.has(key) }
+}
+
+spec fn Graph.candidates(
+  self,
+  damping: F64,
+  restart: read Map<K, F64>?,
+  leave_out: [K],
+  among: [K]?,
+) -> [Int] {
+  range_list(0, @nodes.size).filter(node => {
+    0 <= node < @nodes.size
+      and is_allowed(@nodes.key_at(node), leave_out, among)
+      and @is_visited(node, damping, restart)
+  })
+}
+
+// Whether a walker can get to a node. One at a dead end only goes where a restart would.
+spec fn Graph.is_visited(self, node: Int, damping: F64, restart: read Map<K, F64>?) -> Bool {
+  chosen = restart else return true
+  origins = @nodes.keys().map(key => (chosen.get(key) else 0.0) > 0.0)
+  if damping > 0.0 { is_reachable(@moves.links, origins, node) } else { origins.get(node) == true }
 }
 
 spec fn Graph.is_linked_to(self, key: K) -> Bool {

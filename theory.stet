@@ -118,6 +118,49 @@ pub proof fn there_is_one_answer(walk: Walk, unit: Int, a: [Int], b: [Int]) {
   prove walk.distance(a, a) == 0
 }
 
+// If the scores are within the bound, a candidate's true place is between its best and worst ones,
+// whether it wins every exact tie or loses every one.
+pub proof fn the_places_hold(
+  walk: Walk,
+  scores: [Int],
+  answer: [Int],
+  bound: Int,
+  candidates: [Int],
+  node: Int,
+) {
+  require walk.distance(scores, answer) <= bound, candidates.has(node)
+  require every other in candidates { 0 <= other < walk.restart.size }
+
+  spec best = 1 + candidates.count(other => entry(scores, other) - entry(scores, node) > bound)
+  spec worst = candidates.count(other => not entry(scores, node) - entry(scores, other) > bound)
+  claim best <= 1 + candidates.count(other => entry(answer, other) > entry(answer, node))
+  claim worst >= candidates.count(other => entry(answer, other) >= entry(answer, node))
+
+  prove bound >= 0
+  prove every other in candidates {
+    if other != node {
+      gap(entry(scores, other), entry(answer, other))
+          + gap(entry(scores, node), entry(answer, node))
+        <= bound
+    }
+  } by {
+    two_errors_fit(walk.restart.size, scores, answer, min(node, other), max(node, other))
+  }
+}
+
+proof fn two_errors_fit(size: Int, a: [Int], b: [Int], first: Int, second: Int) {
+  require 0 <= first < second < size
+
+  claim gap(entry(a, first), entry(b, first)) + gap(entry(a, second), entry(b, second))
+    <= range_list(0, size).sum(node => gap(entry(a, node), entry(b, node)))
+
+  range_list_join(0, second, size)
+  prove gap(entry(a, first), entry(b, first))
+    <= range_list(0, second).sum(node => gap(entry(a, node), entry(b, node)))
+  prove gap(entry(a, second), entry(b, second))
+    <= range_list(second, size).sum(node => gap(entry(a, node), entry(b, node)))
+}
+
 spec fn Walk.distance_after_step(self, unit: Int, a: [Int], b: [Int]) -> Int {
   @nodes().sum(node => gap(@step(unit, a, node), @step(unit, b, node)))
 }

@@ -22,6 +22,7 @@ type Rows { starts: List<Size>, columns: List<u32>, values: List<F64> }
 // The links again, by their source. A node's are the part of both lists from starts[node] up to
 // starts[node + 1]. A chance can round to 0, so it's the weight that says whether a link is open.
 type Exits { starts: List<Size>, targets: List<u32>, is_open: List<Bool> }
+  claim @is_open.size == @targets.size
 
 pub type Transitions {
   // A node's row has the nodes that link to it, and the chance that a walker there takes that link.
@@ -43,6 +44,11 @@ pub type Transitions {
   claim every node in 0..@node_count() {
     if not leads_to(@links, node) { @incoming.starts[node] == @incoming.starts[node + 1] }
   }
+
+  // The exits are just the links that were given.
+  claim @node_count() <= u32.max_value() and @exits.starts.size == @incoming.starts.size
+  claim every link in @links { link.source < @node_count() and link.target < @node_count() }
+  claim every node in 0..@node_count() { @exits.lists(node, links_from(@links, node)) }
 
 pub fn Transitions.new(node_count: Size, links: [Link]) -> Transitions {
   proved require every link in links { link.weight >= 0.0 }
@@ -81,15 +87,57 @@ pub fn Transitions.new(node_count: Size, links: [Link]) -> Transitions {
 // Says for each node whether it's one of the origins, or links of positive weight lead there from
 // one. It takes time in proportion to the nodes and links.
 pub fn Transitions.reachable(self, origins: [Bool]) -> List<Bool> {
+  proved require origins.size == @node_count()
+
+  claim terminates
+  claim never panics
+  claim result.size == origins.size
+  claim every node in 0..result.size { result[node] == is_reachable(@links, origins, node) }
+
   var reached = copy origins, queue = List<u32>(), done = 0
   for node, is_origin in origins {
+    invariant queue.size == origins[..node].count(it => it)
+    invariant every queued in queue { queued < node and origins[queued] }
+    invariant every other in 0..node {
+      if origins[other] { queue.has(u32(other)) }
+    }
+
     if is_origin { queue.push(u32(node)) }
   }
 
   // Once every node is reached, the links that are left can add nothing.
   while done < queue.size < reached.size {
+    decreases reached.size - done
+    invariant 0 <= done <= queue.size and holds_just(queue, reached)
+    invariant every node in 0..reached.size {
+      if reached[node] { is_within(@links, origins, node, done) } else { not origins[node] }
+    }
+
+    invariant every earlier in 0..done { has_targets(reached, links_from(@links, queue[earlier])) }
+
     node = Int(queue[done])
+    spec (from, exits) = (@exits.starts[node], links_from(@links, node))
+    prove @exits.lists(node, exits) and is_within(@links, origins, node, done)
+    prove every link in exits {
+      if link.weight > 0.0 { is_within(@links, origins, link.target, done + 1) }
+    }
+
     for at in @exits.starts[node]..@exits.starts[node + 1] {
+      invariant done < queue.size and queue[done] == node and holds_just(queue, reached)
+      invariant every other in 0..reached.size {
+        if reached[other] {
+          is_within(@links, origins, other, done + 1)
+        } else {
+          not origins[other]
+        }
+      }
+
+      invariant every earlier in 0..done {
+        has_targets(reached, links_from(@links, queue[earlier]))
+      }
+
+      invariant has_targets(reached, exits[..at - from])
+
       target = @exits.targets[at]
       if not reached[target] and @exits.is_open[at] {
         reached[target] = true
@@ -98,6 +146,15 @@ pub fn Transitions.reachable(self, origins: [Bool]) -> List<Bool> {
     }
 
     done += 1
+  }
+
+  prove is_closed(@links, reached)
+  prove every node in 0..reached.size { reached[node] == is_reachable(@links, origins, node) } by {
+    prove every steps: Size {
+      if is_within(@links, origins, node, steps) { reached[node] }
+    } by {
+      nobody_leaves(@links, origins, reached, node, steps)
+    }
   }
 
   reached
@@ -291,5 +348,70 @@ spec fn links_from(links: [Link], node: Int) -> [Link] { links.filter(link => li
 spec fn Rows.holds(self, from: Int, links: [Link]) -> Bool {
   0 <= from and from + links.size <= @columns.size and every at in from..from + links.size {
     @columns[at] == links[at - from].target and identical(@values[at], links[at - from].weight)
+  }
+}
+
+// Whether some path of links of positive weight leads to a node from one of the origins.
+pub spec fn is_reachable(links: [Link], origins: [Bool], node: Int) -> Bool {
+  any steps: Size { is_within(links, origins, node, steps) }
+}
+
+spec fn is_within(links: [Link], origins: [Bool], node: Int, steps: Int) -> Bool {
+  decreases steps
+
+  if steps <= 0 { return is_marked(origins, node) }
+  is_within(links, origins, node, steps - 1) or any link in links {
+    link.target == node and link.weight > 0.0 and is_within(links, origins, link.source, steps - 1)
+  }
+}
+
+spec fn is_marked(marks: [Bool], node: Int) -> Bool { 0 <= node < marks.size and marks[node] }
+
+spec fn Exits.lists(self, node: Int, links: [Link]) -> Bool {
+  if not 0 <= node < @starts.size - 1 { return false }
+  (from, to) = (@starts[node], @starts[node + 1])
+  to == from + links.size and to <= @targets.size and every at in from..to {
+    @targets[at] == links[at - from].target and @is_open[at] == (links[at - from].weight > 0.0)
+  }
+}
+
+spec fn holds_just(queue: [u32], marks: [Bool]) -> Bool {
+  queue.size == marks.count(it => it)
+    and (every node in queue { is_marked(marks, node) })
+    and every node in 0..marks.size {
+      if marks[node] {
+        any queued in queue { queued == node }
+      }
+    }
+}
+
+spec fn has_targets(marks: [Bool], links: [Link]) -> Bool {
+  every link in links {
+    if link.weight > 0.0 { is_marked(marks, link.target) }
+  }
+}
+
+spec fn is_closed(links: [Link], marks: [Bool]) -> Bool {
+  every link in links {
+    if link.weight > 0.0 and is_marked(marks, link.source) { is_marked(marks, link.target) }
+  }
+}
+
+proof fn nobody_leaves(links: [Link], origins: [Bool], marks: [Bool], node: Int, steps: Int) {
+  require is_closed(links, marks), marks.size == origins.size
+  require every origin in 0..origins.size {
+    if origins[origin] { marks[origin] }
+  }
+
+  claim if is_within(links, origins, node, steps) { is_marked(marks, node) }
+  decreases steps
+
+  if steps > 0 {
+    nobody_leaves(links, origins, marks, node, steps - 1)
+    prove every link in links {
+      if is_within(links, origins, link.source, steps - 1) { is_marked(marks, link.source) }
+    } by {
+      nobody_leaves(links, origins, marks, link.source, steps - 1)
+    }
   }
 }

@@ -3,7 +3,7 @@
 import math
 import ./bound { error_bound }
 import ./circling { Stretch, has_stalled }
-import ./places { Contest }
+import ./places { Contest, have_scores }
 import ./sums
 import ./transitions { Transitions, leads_to }
 import ./weights { none_negative }
@@ -33,6 +33,7 @@ pub fn run(
   require restart.size == start.size, settings.max_passes >= 1
   proved require restart.size == moves.node_count()
   proved require 0.0 <= settings.damping < 1.0, none_negative(restart), none_negative(start)
+  proved require if contest is some(watched) { have_scores(watched.candidates, restart) }
 
   claim terminates
   claim never panics except [sums.not_negative, sums.positive, sums.check_total]
@@ -68,12 +69,26 @@ pub fn run(
     }
   }
 
+  // It asks after every pass whether its contest is settled, and never goes on if it is.
+  claim Contest.is_settled.calls.size == if contest is none { 0 } else { result.passes }
+  claim before pass(_, _, _, _, _) {
+    every Contest.is_settled(_, _, _) returned is_settled { not is_settled }
+  }
+
+  claim before Contest.is_settled(asked, judged, bound) {
+    contest is some(watched)
+      and identical(asked, watched)
+      and last pass(scores: given, next: left) returned _
+      and identical((judged, bound), (left, error_bound(settings.damping, distance(left, given))))
+  }
+
   var scores = take start, next = List.filled(restart.size, 0.0), passes = 0
   var earlier_change = F64.infinity(), stretch: Stretch? = none
   loop {
     decreases settings.max_passes - passes
     invariant if stretch is some(current) { current.node_count() == scores.size }
     invariant pass.calls.size == passes
+    invariant Contest.is_settled.calls.size == if contest is none { 0 } else { passes }
 
     pass(moves, restart, settings.damping, scores, edit next)
     passes += 1
