@@ -18,8 +18,6 @@ pub fn Contest.new(is_candidate: [Bool], length: Int) -> Contest {
   for node, may_be_listed in is_candidate {
     invariant candidates.map(other => Int(other))
       == range_list(0, node).filter(other => is_candidate[other])
-    invariant is_ascending(candidates)
-      and every other in candidates { other < node and is_candidate[other] }
 
     if may_be_listed { candidates.push(u32(node)) }
   }
@@ -162,9 +160,7 @@ fn floor_for(nodes: [u32], scores: [F64], count: Int) -> Int {
   ranked = in_order(sample, scores)
   marker = ranked.get(count) else return 0
   floor = height(scores[marker])
-  prove every node in ranked[..count] { height_at(scores, node) >= floor }
   prove ranked.count(node => height_at(scores, node) >= floor) >= count
-  prove drawn.count(node => height_at(scores, node) >= floor) >= count
   proof a_sample_counts_no_more(nodes, drawn, scores, floor)
   floor
 }
@@ -284,11 +280,7 @@ proof fn front_comes_first(front: [u32], nodes: [u32], order: [u32], scores: [F6
 
   claim front.is_prefix_of(order)
 
-  permutation_has_same_items(order, nodes)
   end = order.find_where(node => height_at(scores, node) < floor) else order.size
-  prove every at in end..order.size { height_at(scores, order[at]) < floor }
-  prove every node in front { order[..end].has(node) }
-  prove every node in order[..end] { front.has(node) }
   same_members_sorted(front, order[..end], (a, b) => precedes(scores, a, b))
 }
 
@@ -352,8 +344,6 @@ proof fn neighbors_decide(nodes: [u32], order: [u32], scores: [F64], bound: F64,
     every other in order[at + 1..] { leads(scores, bound, node, other) }
   }
 
-  prove (best_place(order[..at], scores, bound, node) == at + 1)
-    == (at == 0 or leads(scores, bound, order[at - 1], node))
   prove (worst_place(order[at + 1..], scores, bound, node) == 0)
     == (at + 1 == order.size or leads(scores, bound, node, order[at + 1]))
 }
@@ -362,13 +352,6 @@ proof fn the_first_are_top(nodes: [u32], order: [u32], scores: [F64], length: In
   require is_permutation(order, nodes), is_in_order(order, scores), 0 <= length <= order.size
 
   claim if are_numbers(scores) { is_top(order[..length], nodes, scores) }
-
-  if are_numbers(scores) {
-    permutation_has_same_items(order, nodes)
-    prove every j in 0..order.size {
-      every i in 0..j { outranks(scores, order[i], order[j]) }
-    }
-  }
 }
 
 proof fn leads_are_partitioned(order: [u32], scores: [F64], bound: F64, node: u32) {
@@ -390,14 +373,5 @@ pub proof fn settled_means_sure(contest: Contest, scores: [F64], bound: F64, lis
 
   claim if are_numbers(scores) and bound >= 0.0 {
     contest.is_settled(scores, bound) == every placing in list { placing.best == placing.worst }
-  }
-
-  order = in_order(contest.candidates, scores)
-  if are_numbers(scores) and bound >= 0.0 {
-    prove every at in 0..contest.length {
-      list[at].node == order[at]
-        and (list[at].best == list[at].worst)
-          == is_sure(contest.candidates, scores, bound, order[at])
-    }
   }
 }

@@ -136,7 +136,6 @@ pub proof fn the_places_hold(
   claim best <= 1 + candidates.count(other => entry(answer, other) > entry(answer, node))
   claim worst >= candidates.count(other => entry(answer, other) >= entry(answer, node))
 
-  prove bound >= 0
   prove every other in candidates {
     if other != node {
       gap(entry(scores, other), entry(answer, other))

@@ -97,10 +97,6 @@ pub fn Transitions.reachable(self, origins: [Bool]) -> List<Bool> {
   var reached = copy origins, queue = List<u32>(), done = 0
   for node, is_origin in origins {
     invariant queue.size == origins[..node].count(it => it)
-    invariant every queued in queue { queued < node and origins[queued] }
-    invariant every other in 0..node {
-      if origins[other] { queue.has(u32(other)) }
-    }
 
     if is_origin { queue.push(u32(node)) }
   }

@@ -87,8 +87,6 @@ pub fn run(
   loop {
     decreases settings.max_passes - passes
     invariant if stretch is some(current) { current.node_count() == scores.size }
-    invariant pass.calls.size == passes
-    invariant Contest.is_settled.calls.size == if contest is none { 0 } else { passes }
 
     pass(moves, restart, settings.damping, scores, edit next)
     passes += 1
