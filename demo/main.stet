@@ -1,5 +1,5 @@
 // A shop ranks its goods, recommends some to one customer, and ranks again after more sales.
-import pagerank { Builder, Graph, Ranking, Settings }
+import pagerank { Builder, Graph, Ranking, Settings, Shortlist }
 
 // Each row says how many buyers of the first item went on to buy the second.
 const sales: [(Str, Str, F64)] = [
@@ -27,16 +27,27 @@ fn show(title: Str, ranking: Ranking<Text>) {
   Console.print("{title}: {best.join(", ")} ({ranking.passes} passes)")
 }
 
+fn show_list(title: Str, list: Shortlist<Text>) {
+  best = list.entries.map(entry => {
+    if entry.best_place == entry.worst_place {
+      "{entry.key} in place {entry.best_place}"
+    } else {
+      "{entry.key} in place {entry.best_place} to {entry.worst_place}"
+    }
+  })
+
+  Console.print("{title}: {best.join(", ")} ({list.passes} passes)")
+}
+
 fn main() {
   graph = graph_of(sales)
   :converged(overall) = graph.rank() else fail NotConverged {}
   show("Overall", overall)
 
-  // The walker keeps coming back to what this customer bought.
+  // The walker keeps coming back to what this customer bought, which isn't offered again.
   purchases = Map<Text, F64>.of_pairs([("tent", 1.0)])
-  :converged(personal) = graph.rank(restart: purchases) else fail NotConverged {}
-  suggestions = personal.top(3).map(((item, _)) => item).filter(item => not purchases.has(item))
-  Console.print("After a tent: {suggestions.join(", ")}")
+  suggestions = graph.shortlist(3, restart: purchases, leave_out: purchases.keys())
+  show_list("After a tent", suggestions.best_effort())
 
   // Earlier scores are a head start when the graph has hardly changed.
   updated = graph_of(sales + [("tent", "lamp", 1.0)])
@@ -47,4 +58,5 @@ fn main() {
   rough = graph.rank(Settings { max_passes: 10 }).best_effort()
   show("In a hurry", rough)
   Console.print("Its error bound is {rough.error_bound.to_fixed(3)}")
+  show_list("As a short list", graph.shortlist(3, Settings { max_passes: 10 }).best_effort())
 }
