@@ -28,17 +28,19 @@ for shape in ring hub dead_ends repeated_links scattered; do
     check "$shape at $damping, four more" $((small_all - small_first)) $((large_all - large_first))
   done
 
-  for length in 10 1000000; do
-    small_first=$(work build_and_list $shape $length 1000 1)
-    large_first=$(work build_and_list $shape $length 16000 1)
-    small_all=$(work build_and_list $shape $length 1000 5)
-    large_all=$(work build_and_list $shape $length 16000 5)
-    check "$shape, four more for a list of $length" \
-      $((small_all - small_first)) $((large_all - large_first))
+  small_first=$(work build_and_list $shape 10 1000 1)
+  large_first=$(work build_and_list $shape 10 16000 1)
+  small_all=$(work build_and_list $shape 10 1000 5)
+  large_all=$(work build_and_list $shape 10 16000 5)
+  check "$shape for ten, building and one pass" "$small_first" "$large_first"
+  check "$shape for ten, four more" $((small_all - small_first)) $((large_all - large_first))
 
-    # The places of a long list take a binary search each, once the passes are over.
-    if [ $length = 10 ]; then
-      check "$shape, building and one pass for it" "$small_first" "$large_first"
-    fi
-  done
+  # A list of every node is sorted in each pass. The sort's work for each item steps up once,
+  # between 4,000 and 8,000 items, so both of these sizes are past that. Only the passes are
+  # checked, since the places then take a binary search each.
+  small_first=$(work build_and_list $shape 1000000 8000 1)
+  large_first=$(work build_and_list $shape 1000000 128000 1)
+  small_all=$(work build_and_list $shape 1000000 8000 5)
+  large_all=$(work build_and_list $shape 1000000 128000 5)
+  check "$shape for all, four more" $((small_all - small_first)) $((large_all - large_first))
 done

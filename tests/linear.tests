@@ -42,7 +42,7 @@ test "the runs that are counted take all their passes" {
 }
 
 test "so do the short lists" {
-  expect build_and_list(each(Shape.all), each(10, 1_000_000), 1000, 5) == 5
+  expect build_and_list(each(Shape.all), each(10, 1_000_000), each(1000, 8000), 5) == 5
 }
 
 test "one of them stalls, and is steadied within those passes" {
