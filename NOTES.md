@@ -11,17 +11,19 @@ None.
 4. A walker at a dead end jumps just as it would on a restart.
 5. Where I start from changes how long it takes, and never the answer that's approached.
 6. Input that has no meaning is refused and changes nothing. All other input is ranked.
-7. A pass takes time in proportion to the nodes and links, for a short list of any length too.
+7. A pass takes time in proportion to the nodes and links, for a short list of any length too, with
+   or without boosts.
 8. Given enough passes in one run, the bound comes within twice the rounding limit, on any graph. So
    a tolerance below the limit ends `:rounding_limit`, and one of twice the limit or more is met.
    A short list that settles stops there instead.
 9. Passes that a run doesn't need make no difference to its result, or to how it says it ended.
-10. However the run ended, each entry's true place, by the candidates' exact scores, lies between
-    its best and worst places, whichever way exact ties are broken.
-11. I'm never offered a node that I ruled out or that no walker can reach, and a list is short only
-    when candidates run out.
+10. However the run ended, each entry's true place, by the candidates' exact scores times their
+    boosts, lies between its best and worst places, whichever way exact ties are broken.
+11. I'm never offered a node that I ruled out or that no walker can reach, whatever its boost, and a
+    list is short only when candidates run out.
 12. A short list never takes more passes than the ranking would. Its scores and its bound are just
-    what that ranking has after as many passes.
+    what that ranking has after as many passes, whatever the boosts.
+13. If no candidate has a boost other than 1, I get just the list that I'd get with no boosts.
 
 ## Other rules
 - The "exact answer" is that for the weights and the damping as the F64s that were passed in.
@@ -33,7 +35,11 @@ None.
   mistake.
 - A walker can take any link or restart whose weight is above 0, even if its share is too small for
   a float. So the node that it leads to is a candidate, though its score may stay at 0.
-- The gap between two scores is rounded to a float before it's compared with the bound. That can
-  only make a place less sure.
+- Two candidates are compared in floats, whose rounding can only make a place less sure.
+- A boost multiplies a score's error too. So one candidate is clearly ahead of another if its boosted
+  score is higher by more than the bound times the larger of their two boosts.
+- A boosted score is rounded as a product of floats is, and two that round alike are equal. But one
+  that's too small for a float keeps all its digits, and so its place in the order.
 - If a short list has a negative length and a fault that a ranking refuses, it's refused as the
   ranking is.
+- If several boosts are bad, the refusal names the first in the Map's order.
