@@ -1,13 +1,27 @@
-// Picks the candidates with the highest scores, and works out which places each could really hold.
+// Picks the candidates with the highest boosted scores, and works out which places each could
+// really hold.
 
-// The nodes that may be listed, in ascending order, and how many of them are.
-pub type Contest { pub readonly candidates: List<u32>, pub readonly length: Size }
+import ./heights { Height, Span, bits_of }
+import ./sweep
+
+// The nodes that may be listed, in ascending order, and how many of them are. `boosts` has every
+// node's boost, or is empty if each candidate's is 1.
+pub type Contest {
+  pub readonly candidates: List<u32>,
+  pub readonly length: Size,
+  pub readonly boosts: List<F64>,
+}
   claim is_ascending(@candidates) and @length <= @candidates.size
+  claim @boosts.is_empty() or have_scores(@candidates, @boosts)
 
 pub data Placing { node: u32, best: Int, worst: Int }
 
-pub fn Contest.new(is_candidate: [Bool], length: Int) -> Contest {
+// What the nodes are compared by after a pass.
+data Field { scores: [F64], boosts: [F64] }
+
+pub fn Contest.new(is_candidate: [Bool], length: Int, take boosts: List<F64> = []) -> Contest {
   proved require length >= 0, is_candidate.size <= u32.max_value()
+  proved require boosts.is_empty() or boosts.size == is_candidate.size
 
   claim result.candidates.map(node => Int(node))
     == range_list(0, is_candidate.size).filter(node => is_candidate[node])
@@ -22,125 +36,176 @@ pub fn Contest.new(is_candidate: [Bool], length: Int) -> Contest {
     if may_be_listed { candidates.push(u32(node)) }
   }
 
-  Contest { length: min(length, candidates.size), candidates }
+  // Spans round differently from plain gaps, so boosts that lift no candidate have to be dropped.
+  is_boosted = not boosts.is_empty() and candidates.any(node => boosts[node] != 1.0)
+  Contest {
+    length: min(length, candidates.size),
+    candidates,
+    boosts: if is_boosted { boosts } else { [] },
+  }
 }
 
-// Returns the list, with the highest score first.
+fn Contest.field(self, scores: [F64]) -> Field { Field { scores, boosts: @boosts } }
+
+// Returns the list, with the highest boosted score first.
 pub fn Contest.placings(self, scores: [F64], bound: F64) -> List<Placing> {
   proved require have_scores(@candidates, scores)
 
   claim terminates
   claim never panics
   claim result.size == @length and every placing in result { @candidates.has(placing.node) }
-  claim result.map(placing => placing.node) == in_order(@candidates, scores)[..@length]
+  claim result.map(placing => placing.node) == in_order(@candidates, @field(scores))[..@length]
   claim if are_numbers(scores) and bound >= 0.0 {
-    every placing in result { @is_counted(scores, bound, placing) }
+    every placing in result { @is_counted(@field(scores), bound, placing) }
   }
 
   claim if are_numbers(scores) {
-    is_top(result.map(placing => placing.node), @candidates, scores)
+    is_top(result.map(placing => placing.node), @candidates, @field(scores))
   }
 
-  listed = leaders(@candidates, scores, @length)
-  proof the_first_are_top(@candidates, in_order(@candidates, scores), scores, @length)
+  field = @field(scores)
+  listed = leaders(@candidates, field, @length)
+  proof the_first_are_top(@candidates, in_order(@candidates, field), field, @length)
   last = listed.last() else return []
+  if not @boosts.is_empty() { return boosted_places(listed, @candidates, field, bound) }
 
   // Every entry is clearly ahead of the other candidates, so they can't affect its places.
-  near = @candidates.filter(node => not is_clearly_ahead(scores[last], scores[node], bound))
+  near = @candidates.filter(node => not field.is_clearly_ahead(last, node, bound))
   prove is_ascending(near)
   spec kept = near
-  rivals = in_order(near, scores)
-  prove is_in_order(rivals, scores) and have_scores(rivals, scores)
-  prove kept == @candidates.filter(other => not leads(scores, bound, last, other))
+  rivals = in_order(near, field)
+  prove is_in_order(rivals, field) and have_scores(rivals, scores)
+  prove kept == @candidates.filter(other => not leads(field, bound, last, other))
   prove every node in listed {
     if are_numbers(scores) and bound >= 0.0 {
-      best_place(rivals, scores, bound, node) == best_place(@candidates, scores, bound, node)
-        and worst_place(rivals, scores, bound, node)
-          == worst_place(@candidates, scores, bound, node)
+      best_place(rivals, field, bound, node) == best_place(@candidates, field, bound, node)
+        and worst_place(rivals, field, bound, node) == worst_place(@candidates, field, bound, node)
     }
   } by {
-    prove score_at(scores, node) >= score_at(scores, last)
-    only_rivals_count(@candidates, kept, rivals, scores, bound, last, node)
+    prove score_at(field, node) >= score_at(field, last)
+    only_rivals_count(@candidates, kept, rivals, field, bound, last, node)
   }
 
-  listed.map(node => place(node, rivals, scores, bound))
+  listed.map(node => place(node, rivals, field, bound))
 }
 
-fn place(node: u32, rivals: [u32], scores: [F64], bound: F64) -> Placing {
-  proved require node < scores.size, have_scores(rivals, scores), is_in_order(rivals, scores)
+// With no boosts, the rivals that are clearly ahead of a node come first, and those behind it last.
+fn place(node: u32, rivals: [u32], field: Field, bound: F64) -> Placing {
+  proved require field.boosts.is_empty()
+  proved require node < field.scores.size, covers(field, rivals), is_in_order(rivals, field)
 
   claim terminates
   claim never panics
   claim result.node == node
-  claim if are_numbers(scores) {
-    result.best == best_place(rivals, scores, bound, node)
-      and result.worst == worst_place(rivals, scores, bound, node)
+  claim if are_numbers(field.scores) {
+    result.best == best_place(rivals, field, bound, node)
+      and result.worst == worst_place(rivals, field, bound, node)
   }
 
-  proof leads_are_partitioned(rivals, scores, bound, node)
-  ahead = rivals.partition_point(rival => is_clearly_ahead(scores[rival], scores[node], bound))
-  worst = rivals.partition_point(rival => not is_clearly_ahead(scores[node], scores[rival], bound))
+  proof leads_are_partitioned(rivals, field, bound, node)
+  ahead = rivals.partition_point(rival => field.is_clearly_ahead(rival, node, bound))
+  worst = rivals.partition_point(rival => not field.is_clearly_ahead(node, rival, bound))
   Placing { node, best: 1 + ahead, worst }
 }
 
+// With boosts they can be anywhere, so it takes a sweep to count them.
+fn boosted_places(listed: [u32], candidates: [u32], field: Field, bound: F64) -> List<Placing> {
+  entries = listed.map(node => field.span(node, bound))
+
+  // Every entry is above any candidate that this is above, so those can't affect its places.
+  var weakest = copy entries[entries.size - 1]
+  for entry in entries { weakest.low = min(weakest.low, entry.low) }
+  near = candidates.filter(node => not weakest.is_above(field.span(node, bound)))
+  rivals = in_order(near, field).map(node => field.span(node, bound))
+
+  (above, below) = (sweep.count_above(entries, rivals), sweep.count_below(entries, rivals))
+  List.filled_by(listed.size, at => {
+    Placing { node: listed[at], best: 1 + above[at], worst: rivals.size - below[at] }
+  })
+}
+
 // Whether each entry's best and worst places are the same. That's so when each is clearly ahead of
-// the next candidate, which is much quicker to find out than the places are.
+// the next, and the last of all the rest, which is much quicker to find out than the places are.
 pub fn Contest.is_settled(self, scores: [F64], bound: F64) -> Bool {
   proved require have_scores(@candidates, scores)
 
   claim terminates
   claim never panics
   claim if are_numbers(scores) and bound >= 0.0 {
-    result == every node in in_order(@candidates, scores)[..@length] {
-      is_sure(@candidates, scores, bound, node)
+    result == every node in in_order(@candidates, @field(scores))[..@length] {
+      is_sure(@candidates, @field(scores), bound, node)
     }
   }
 
-  front = leaders(@candidates, scores, @length + 1)
-  spec order = in_order(@candidates, scores)
+  field = @field(scores)
+  front = leaders(@candidates, field, @length + 1)
+  spec order = in_order(@candidates, field)
   prove every at in 0..@length {
     if are_numbers(scores) and bound >= 0.0 {
-      is_sure(@candidates, scores, bound, order[at]) == stands_clear(order, scores, bound, at)
+      is_sure(@candidates, field, bound, order[at]) == stands_clear(order, field, bound, at)
     }
   } by {
-    neighbors_decide(@candidates, order, scores, bound, at)
+    neighbors_decide(@candidates, order, field, bound, at)
   }
 
   for at in 1..front.size {
-    if not is_clearly_ahead(scores[front[at - 1]], scores[front[at]], bound) { return false }
+    if not field.is_clearly_ahead(front[at - 1], front[at], bound) { return false }
   }
 
-  true
+  // With no boosts, none of the rest is closer than the first of them. With boosts, one from far
+  // down may be, since its error is multiplied too.
+  if @boosts.is_empty() or @length == 0 { return true }
+  last = field.span(front[@length - 1], bound)
+  @candidates.all(node => {
+    rival = field.span(node, bound)
+    rival.height >= last.height or last.is_above(rival)
+  })
 }
 
-// The bound is on the total of all the errors, so it covers both scores at once. Rounding can't
-// lift a gap above the bound, which is a float itself.
-fn is_clearly_ahead(score: F64, other: F64, bound: F64) -> Bool { score - other > bound }
+inline fn Field.height(self, node: u32) -> Height {
+  if @boosts.is_empty() {
+    bits_of(@scores[node])
+  } else {
+    heights.height(@scores[node], @boosts[node])
+  }
+}
+
+inline fn Field.span(self, node: u32, bound: F64) -> Span {
+  Span(@scores[node], @boosts[node], bound)
+}
+
+inline fn Field.is_clearly_ahead(self, node: u32, other: u32, bound: F64) -> Bool {
+  if not @boosts.is_empty() { return @span(node, bound).is_above(@span(other, bound)) }
+
+  // The bound is on the total of all the errors, so it covers both scores at once. Rounding can't
+  // lift a gap above the bound, which is a float itself.
+  @scores[node] - @scores[other] > bound
+}
 
 // This is a prime, so that a sample is unlikely to keep step with a pattern in the nodes.
 const sample_spacing = 61
 
 // Returns the first `count` nodes of `in_order`, or all if there are fewer. It runs after every
 // pass, so it only sorts a sample, and then the nodes that beat the sample's own first `count`.
-fn leaders(nodes: [u32], scores: [F64], count: Int) -> List<u32> {
-  proved require count >= 0, is_ascending(nodes), have_scores(nodes, scores)
+fn leaders(nodes: [u32], field: Field, count: Int) -> List<u32> {
+  proved require count >= 0, is_ascending(nodes), covers(field, nodes)
 
   claim terminates
   claim never panics
-  claim result == in_order(nodes, scores)[..min(count, nodes.size)]
+  claim result == in_order(nodes, field)[..min(count, nodes.size)]
 
-  floor = floor_for(nodes, scores, count)
-  spec order = in_order(nodes, scores)
-  var found = in_order(nodes.filter(node => height(scores[node]) > floor), scores)
-  prove is_front(found, nodes, scores, floor + 1)
-  proof front_comes_first(found, nodes, order, scores, floor + 1)
+  floor = floor_for(nodes, field, count)
+  spec order = in_order(nodes, field)
+  var found = in_order(nodes.filter(node => field.height(node) > floor), field)
+  prove is_front(found, nodes, field, floor + 1)
+  proof front_comes_first(found, nodes, order, field, floor + 1)
   if found.size < count {
-    level = nodes.filter(node => height(scores[node]) == floor)
+    level = nodes.filter(node => field.height(node) == floor)
     prove is_ascending(level)
-    prove found.size + level.size == nodes.count(node => height_at(scores, node) >= floor)
+    prove found.size + level.size == nodes.count(node => height_at(field, node) >= floor)
     found += level
-    prove is_front(found, nodes, scores, floor)
-    proof front_comes_first(found, nodes, order, scores, floor)
+    prove is_front(found, nodes, field, floor)
+    proof front_comes_first(found, nodes, order, field, floor)
   }
 
   found.truncate(count)
@@ -148,43 +213,40 @@ fn leaders(nodes: [u32], scores: [F64], count: Int) -> List<u32> {
 }
 
 // Returns a height that at least `count` of the nodes reach, or else all of them.
-fn floor_for(nodes: [u32], scores: [F64], count: Int) -> Int {
-  proved require count >= 0, have_scores(nodes, scores)
+fn floor_for(nodes: [u32], field: Field, count: Int) -> Int {
+  proved require count >= 0, covers(field, nodes)
 
   claim terminates
   claim never panics
-  claim nodes.count(node => height_at(scores, node) >= result) >= min(count, nodes.size)
+  claim nodes.count(node => height_at(field, node) >= result) >= min(count, nodes.size)
 
   sample = List.filled_by(nodes.size / sample_spacing, at => nodes[at * sample_spacing])
   spec drawn = sample
-  ranked = in_order(sample, scores)
-  marker = ranked.get(count) else return 0
-  floor = height(scores[marker])
-  prove ranked.count(node => height_at(scores, node) >= floor) >= count
-  proof a_sample_counts_no_more(nodes, drawn, scores, floor)
+  ranked = in_order(sample, field)
+  marker = ranked.get(count) else return -Int.max_value()
+  floor = field.height(marker)
+  prove ranked.count(node => height_at(field, node) >= floor) >= count
+  proof a_sample_counts_no_more(nodes, drawn, field, floor)
   floor
 }
 
-// Sorts by score, highest first, and equal scores keep their order. Unlike a sort that compares,
+// Sorts by height, highest first, and equal heights keep their order. Unlike a sort that compares,
 // `sort_by_int` takes linear time, so a pass is linear however long the list is.
-fn in_order(take nodes: List<u32>, scores: [F64]) -> List<u32> {
-  proved require have_scores(nodes, scores)
+fn in_order(take nodes: List<u32>, field: Field) -> List<u32> {
+  proved require covers(field, nodes)
 
   claim terminates
   claim never panics
   claim is_permutation(result, old nodes)
     and result.size == old nodes.size
-    and have_scores(result, scores)
-  claim result.sorted((a, b) => height_at(scores, a) > height_at(scores, b))
-  claim if is_ascending(old nodes) { is_in_order(result, scores) }
+    and covers(field, result)
+  claim result.sorted((a, b) => height_at(field, a) > height_at(field, b))
+  claim if is_ascending(old nodes) { is_in_order(result, field) }
 
   var order = take nodes
-  order.sort_by_int(node => -height(scores[node]))
+  order.sort_by_int(node => -field.height(node))
   order
 }
-
-// Scores aren't negative, so their bits are in the same order as they are, once -0 is taken as 0.
-inline fn height(score: F64) -> Int { Int(score.abs().bits()) }
 
 // The claims above use these definitions.
 
@@ -203,98 +265,112 @@ pub spec fn are_numbers(scores: [F64]) -> Bool {
   every score in scores { score >= 0.0 }
 }
 
-spec fn score_at(scores: [F64], node: Int) -> F64 { scores.get(node) else 0.0 }
-
-spec fn height_at(scores: [F64], node: Int) -> Int { height(score_at(scores, node)) }
-
-spec fn precedes(scores: [F64], a: u32, b: u32) -> Bool {
-  height_at(scores, a) > height_at(scores, b)
-    or (height_at(scores, a) == height_at(scores, b) and a < b)
+spec fn covers(field: Field, nodes: [u32]) -> Bool {
+  have_scores(nodes, field.scores) and (field.boosts.is_empty() or have_scores(nodes, field.boosts))
 }
 
-spec fn outranks(scores: [F64], a: u32, b: u32) -> Bool {
-  score_at(scores, a) > score_at(scores, b)
-    or (score_at(scores, a) == score_at(scores, b) and a < b)
+spec fn score_at(field: Field, node: Int) -> F64 { field.scores.get(node) else 0.0 }
+
+spec fn boost_at(field: Field, node: Int) -> F64 { field.boosts.get(node) else 1.0 }
+
+spec fn height_at(field: Field, node: Int) -> Int {
+  if field.boosts.is_empty() { return bits_of(score_at(field, node)) }
+  heights.height(score_at(field, node), boost_at(field, node))
+}
+
+spec fn span_at(field: Field, bound: F64, node: Int) -> Span {
+  Span(score_at(field, node), boost_at(field, node), bound)
+}
+
+spec fn precedes(field: Field, a: u32, b: u32) -> Bool {
+  height_at(field, a) > height_at(field, b)
+    or (height_at(field, a) == height_at(field, b) and a < b)
+}
+
+spec fn outranks(field: Field, a: u32, b: u32) -> Bool {
+  if not field.boosts.is_empty() { return precedes(field, a, b) }
+  score_at(field, a) > score_at(field, b) or (score_at(field, a) == score_at(field, b) and a < b)
 }
 
 // Each listed node outranks the later ones, and all the nodes that aren't listed.
-spec fn is_top(listed: [u32], nodes: [u32], scores: [F64]) -> Bool {
+spec fn is_top(listed: [u32], nodes: [u32], field: Field) -> Bool {
   every at, node in listed {
-    (every later in at + 1..listed.size { outranks(scores, node, listed[later]) })
-      and every other in nodes { listed.has(other) or outranks(scores, node, other) }
+    (every later in at + 1..listed.size { outranks(field, node, listed[later]) })
+      and every other in nodes { listed.has(other) or outranks(field, node, other) }
   }
 }
 
-spec fn leads(scores: [F64], bound: F64, a: u32, b: u32) -> Bool {
-  score_at(scores, a) - score_at(scores, b) > bound
+spec fn leads(field: Field, bound: F64, a: u32, b: u32) -> Bool {
+  if field.boosts.is_empty() { return score_at(field, a) - score_at(field, b) > bound }
+  span_at(field, bound, a).is_above(span_at(field, bound, b))
 }
 
-spec fn best_place(nodes: [u32], scores: [F64], bound: F64, node: u32) -> Int {
-  1 + nodes.count(other => leads(scores, bound, other, node))
+spec fn best_place(nodes: [u32], field: Field, bound: F64, node: u32) -> Int {
+  1 + nodes.count(other => leads(field, bound, other, node))
 }
 
-spec fn worst_place(nodes: [u32], scores: [F64], bound: F64, node: u32) -> Int {
-  nodes.count(other => not leads(scores, bound, node, other))
+spec fn worst_place(nodes: [u32], field: Field, bound: F64, node: u32) -> Int {
+  nodes.count(other => not leads(field, bound, node, other))
 }
 
-spec fn Contest.is_counted(self, scores: [F64], bound: F64, placing: Placing) -> Bool {
-  placing.best == best_place(@candidates, scores, bound, placing.node)
-    and placing.worst == worst_place(@candidates, scores, bound, placing.node)
+spec fn Contest.is_counted(self, field: Field, bound: F64, placing: Placing) -> Bool {
+  placing.best == best_place(@candidates, field, bound, placing.node)
+    and placing.worst == worst_place(@candidates, field, bound, placing.node)
 }
 
-spec fn is_sure(nodes: [u32], scores: [F64], bound: F64, node: u32) -> Bool {
-  best_place(nodes, scores, bound, node) == worst_place(nodes, scores, bound, node)
+spec fn is_sure(nodes: [u32], field: Field, bound: F64, node: u32) -> Bool {
+  best_place(nodes, field, bound, node) == worst_place(nodes, field, bound, node)
 }
 
-spec fn stands_clear(order: [u32], scores: [F64], bound: F64, at: Int) -> Bool {
+spec fn stands_clear(order: [u32], field: Field, bound: F64, at: Int) -> Bool {
   0 <= at < order.size
-    and (at == 0 or leads(scores, bound, order[at - 1], order[at]))
-    and (at + 1 == order.size or leads(scores, bound, order[at], order[at + 1]))
+    and (at == 0 or leads(field, bound, order[at - 1], order[at]))
+    and (at + 1 == order.size or leads(field, bound, order[at], order[at + 1]))
 }
 
-spec fn is_falling(nodes: [u32], scores: [F64]) -> Bool {
+spec fn is_falling(nodes: [u32], field: Field) -> Bool {
   every j in 0..nodes.size {
-    every i in 0..j { score_at(scores, nodes[i]) >= score_at(scores, nodes[j]) }
+    every i in 0..j { score_at(field, nodes[i]) >= score_at(field, nodes[j]) }
   }
 }
 
-spec fn is_in_order(nodes: [u32], scores: [F64]) -> Bool {
+spec fn is_in_order(nodes: [u32], field: Field) -> Bool {
   every j in 0..nodes.size {
-    every i in 0..j { precedes(scores, nodes[i], nodes[j]) }
+    every i in 0..j { precedes(field, nodes[i], nodes[j]) }
   }
 }
 
 // These are just the nodes that reach the floor, in order.
-spec fn is_front(front: [u32], nodes: [u32], scores: [F64], floor: Int) -> Bool {
-  is_in_order(front, scores)
-    and (every node in front { nodes.has(node) and height_at(scores, node) >= floor })
+spec fn is_front(front: [u32], nodes: [u32], field: Field, floor: Int) -> Bool {
+  is_in_order(front, field)
+    and (every node in front { nodes.has(node) and height_at(field, node) >= floor })
     and every node in nodes {
-      if height_at(scores, node) >= floor { front.has(node) }
+      if height_at(field, node) >= floor { front.has(node) }
     }
 }
 
-proof fn front_comes_first(front: [u32], nodes: [u32], order: [u32], scores: [F64], floor: Int) {
-  require is_front(front, nodes, scores, floor),
-    is_in_order(order, scores),
+proof fn front_comes_first(front: [u32], nodes: [u32], order: [u32], field: Field, floor: Int) {
+  require is_front(front, nodes, field, floor),
+    is_in_order(order, field),
     is_permutation(order, nodes)
 
   claim front.is_prefix_of(order)
 
-  end = order.find_where(node => height_at(scores, node) < floor) else order.size
-  same_members_sorted(front, order[..end], (a, b) => precedes(scores, a, b))
+  end = order.find_where(node => height_at(field, node) < floor) else order.size
+  same_members_sorted(front, order[..end], (a, b) => precedes(field, a, b))
 }
 
-proof fn a_sample_counts_no_more(nodes: [u32], sample: [u32], scores: [F64], floor: Int) {
+proof fn a_sample_counts_no_more(nodes: [u32], sample: [u32], field: Field, floor: Int) {
   require sample.size * sample_spacing <= nodes.size
   require every at, node in sample { node == nodes[at * sample_spacing] }
 
-  claim sample.count(node => height_at(scores, node) >= floor)
-    <= nodes.count(node => height_at(scores, node) >= floor)
+  claim sample.count(node => height_at(field, node) >= floor)
+    <= nodes.count(node => height_at(field, node) >= floor)
   decreases sample.size
 
   if sample.size > 0 {
     last = sample.size - 1
-    a_sample_counts_no_more(nodes[..last * sample_spacing], sample[..last], scores, floor)
+    a_sample_counts_no_more(nodes[..last * sample_spacing], sample[..last], field, floor)
   }
 }
 
@@ -302,70 +378,70 @@ proof fn only_rivals_count(
   nodes: [u32],
   near: [u32],
   rivals: [u32],
-  scores: [F64],
+  field: Field,
   bound: F64,
   last: u32,
   node: u32,
 ) {
-  require are_numbers(scores), bound >= 0.0, score_at(scores, node) >= score_at(scores, last)
-  require near == nodes.filter(other => not leads(scores, bound, last, other)),
+  require are_numbers(field.scores), bound >= 0.0, score_at(field, node) >= score_at(field, last)
+  require near == nodes.filter(other => not leads(field, bound, last, other)),
     is_permutation(rivals, near)
 
-  claim best_place(rivals, scores, bound, node) == best_place(nodes, scores, bound, node)
-  claim worst_place(rivals, scores, bound, node) == worst_place(nodes, scores, bound, node)
+  claim best_place(rivals, field, bound, node) == best_place(nodes, field, bound, node)
+  claim worst_place(rivals, field, bound, node) == worst_place(nodes, field, bound, node)
 
   prove every other in nodes {
-    if leads(scores, bound, last, other) {
-      leads(scores, bound, node, other) and not leads(scores, bound, other, node)
+    if leads(field, bound, last, other) {
+      leads(field, bound, node, other) and not leads(field, bound, other, node)
     }
   }
 }
 
-proof fn neighbors_decide(nodes: [u32], order: [u32], scores: [F64], bound: F64, at: Int) {
-  require are_numbers(scores), bound >= 0.0, 0 <= at < order.size
-  require is_permutation(order, nodes), is_in_order(order, scores)
+proof fn neighbors_decide(nodes: [u32], order: [u32], field: Field, bound: F64, at: Int) {
+  require are_numbers(field.scores), bound >= 0.0, 0 <= at < order.size
+  require is_permutation(order, nodes), is_in_order(order, field)
 
-  claim is_sure(nodes, scores, bound, order[at]) == stands_clear(order, scores, bound, at)
+  claim is_sure(nodes, field, bound, order[at]) == stands_clear(order, field, bound, at)
 
   node = order[at]
-  prove is_falling(order, scores)
-  prove best_place(nodes, scores, bound, node) == best_place(order, scores, bound, node)
-  prove worst_place(nodes, scores, bound, node) == worst_place(order, scores, bound, node)
-  prove every other in order[at..] { not leads(scores, bound, other, node) }
-  prove best_place(order, scores, bound, node) == best_place(order[..at], scores, bound, node)
-  prove every other in order[..at + 1] { not leads(scores, bound, node, other) }
-  prove worst_place(order, scores, bound, node)
-    == at + 1 + worst_place(order[at + 1..], scores, bound, node)
-  prove if at > 0 and leads(scores, bound, order[at - 1], node) {
-    every other in order[..at] { leads(scores, bound, other, node) }
+  prove is_falling(order, field)
+  prove best_place(nodes, field, bound, node) == best_place(order, field, bound, node)
+  prove worst_place(nodes, field, bound, node) == worst_place(order, field, bound, node)
+  prove every other in order[at..] { not leads(field, bound, other, node) }
+  prove best_place(order, field, bound, node) == best_place(order[..at], field, bound, node)
+  prove every other in order[..at + 1] { not leads(field, bound, node, other) }
+  prove worst_place(order, field, bound, node)
+    == at + 1 + worst_place(order[at + 1..], field, bound, node)
+  prove if at > 0 and leads(field, bound, order[at - 1], node) {
+    every other in order[..at] { leads(field, bound, other, node) }
   }
 
-  prove if at + 1 < order.size and leads(scores, bound, node, order[at + 1]) {
-    every other in order[at + 1..] { leads(scores, bound, node, other) }
+  prove if at + 1 < order.size and leads(field, bound, node, order[at + 1]) {
+    every other in order[at + 1..] { leads(field, bound, node, other) }
   }
 
-  prove (worst_place(order[at + 1..], scores, bound, node) == 0)
-    == (at + 1 == order.size or leads(scores, bound, node, order[at + 1]))
+  prove (worst_place(order[at + 1..], field, bound, node) == 0)
+    == (at + 1 == order.size or leads(field, bound, node, order[at + 1]))
 }
 
-proof fn the_first_are_top(nodes: [u32], order: [u32], scores: [F64], length: Int) {
-  require is_permutation(order, nodes), is_in_order(order, scores), 0 <= length <= order.size
+proof fn the_first_are_top(nodes: [u32], order: [u32], field: Field, length: Int) {
+  require is_permutation(order, nodes), is_in_order(order, field), 0 <= length <= order.size
 
-  claim if are_numbers(scores) { is_top(order[..length], nodes, scores) }
+  claim if are_numbers(field.scores) { is_top(order[..length], nodes, field) }
 }
 
-proof fn leads_are_partitioned(order: [u32], scores: [F64], bound: F64, node: u32) {
-  require is_in_order(order, scores)
+proof fn leads_are_partitioned(order: [u32], field: Field, bound: F64, node: u32) {
+  require is_in_order(order, field)
 
-  claim if are_numbers(scores) {
-    order.is_partitioned(other => leads(scores, bound, other, node))
+  claim if are_numbers(field.scores) {
+    order.is_partitioned(other => leads(field, bound, other, node))
   }
 
-  claim if are_numbers(scores) {
-    order.is_partitioned(other => not leads(scores, bound, node, other))
+  claim if are_numbers(field.scores) {
+    order.is_partitioned(other => not leads(field, bound, node, other))
   }
 
-  if are_numbers(scores) { prove is_falling(order, scores) }
+  if are_numbers(field.scores) { prove is_falling(order, field) }
 }
 
 pub proof fn settled_means_sure(contest: Contest, scores: [F64], bound: F64, list: [Placing]) {
