@@ -43,11 +43,13 @@ pub type Outcome<K: Key + Copy + Owned> =
   | rounding_limit(Ranking<K>)
 
 // A candidate on a short list. Its true place among all the candidates, listed or not and counting
-// from 1, is between its best and worst places.
+// from 1, is between its best and worst places. The places take boosts into account, but the score
+// is the plain one.
 pub data Entry<K: Key + Copy + Owned> { key: K, score: F64, best_place: Int, worst_place: Int }
 
 pub data Shortlist<K: Key + Copy + Owned> {
-  // The highest score comes first. Equal scores keep the order that their nodes were added in.
+  // The highest boosted score comes first. Equal ones keep the order that their nodes were added
+  // in.
   entries: List<Entry<K>>,
   // This is for all of the graph's scores together, as in a Ranking.
   error_bound: F64,
@@ -67,6 +69,12 @@ pub data BadLength {}
 
 BadLength is Shown {
   fn text(self) -> Text { "a short list's length has to be at least 0" }
+}
+
+pub data BadBoost<K: Key + Copy + Owned> { key: K }
+
+BadBoost<K: Key + Copy + Owned> is Shown {
+  fn text(self) -> Text { "a boost has to be finite, and above 0" }
 }
 
 pub data BadWeight {}
@@ -238,6 +246,9 @@ pub fn Graph.rank(
 //
 // A node is a candidate if a walker can reach it, it isn't in `leave_out`, and it's in `among` if
 // that's given. Keys that aren't in the graph are ignored. Walkers still pass through every node.
+//
+// With `boosts`, the order and the places go by each candidate's score times its boost, which is 1
+// for a key that's left out. Boosts don't steer the walkers, or change who is a candidate.
 pub fn Graph.shortlist(
   self,
   length: Int,
@@ -246,11 +257,16 @@ pub fn Graph.shortlist(
   start: read Map<K, F64>? = none,
   leave_out: [K] = [],
   among: [K]? = none,
-) -> ShortlistOutcome<K> fails RankError<K> | BadLength {
+  boosts: read Map<K, F64>? = none,
+) -> ShortlistOutcome<K> fails RankError<K> | BadLength | BadBoost<K> {
   claim terminates
   claim never panics except [sums.not_negative, sums.positive, sums.check_total]
   claim succeeds
-    == (@node_count() > 0 and is_valid(settings) and @accepts(restart, start) and length >= 0)
+    == (@node_count() > 0
+      and is_valid(settings)
+      and @accepts(restart, start)
+      and length >= 0
+      and are_boosts(boosts))
 
   // Nothing is offered that was ruled out, or that no walker can reach.
   claim if succeeds {
@@ -311,7 +327,7 @@ pub fn Graph.shortlist(
   (jumps, first_scores) = @prepare(settings, restart, start)
   if length < 0 { fail BadLength {} }
 
-  contest = @contest(length, settings.damping, restart, leave_out, among)
+  contest = @contest(length, settings.damping, restart, leave_out, among, @boosts_by_node(boosts))
   found = walk.run(@moves, jumps, first_scores, settings, contest)
 
   entries = @entries(contest, found)
@@ -331,8 +347,9 @@ fn Graph.contest(
   restart: read Map<K, F64>?,
   leave_out: [K],
   among: [K]?,
+  take boosts: List<F64>,
 ) -> Contest fails RankError<K> {
-  proved require length >= 0
+  proved require length >= 0, boosts.is_empty() or boosts.size == @nodes.size
 
   claim if @accepts(restart, none) { succeeds }
   claim if succeeds {
@@ -346,7 +363,19 @@ fn Graph.contest(
   }
 
   (visited, allowed) = (@visited(damping, restart), @allowed(leave_out, among))
-  Contest(List.filled_by(@nodes.size, node => visited[node] and allowed[node]), length)
+  Contest(List.filled_by(@nodes.size, node => visited[node] and allowed[node]), length, boosts)
+}
+
+// Returns every node's boost, or an empty list if none were given.
+fn Graph.boosts_by_node(self, boosts: read Map<K, F64>?) -> List<F64> fails BadBoost<K> {
+  given = boosts else return []
+  var by_node = List.filled(@nodes.size, 1.0)
+  for key, boost in given {
+    if not (boost.is_finite() and boost > 0.0) { fail BadBoost { key } }
+    if @nodes.position(key) is some(node) { by_node[node] = boost }
+  }
+
+  by_node
 }
 
 fn Graph.entries(self, contest: Contest, found: walk.Run) -> List<Entry<K>> {
@@ -549,6 +578,12 @@ spec fn Graph.names(self, entries: [Entry<K>], placings: [Placing], scores: [F64
 
 spec fn are_sure<K: Key + Copy + Owned>(entries: [Entry<K>]) -> Bool {
   every entry in entries { entry.best_place == entry.worst_place }
+}
+
+spec fn are_boosts<K: Key>(boosts: read Map<K, F64>?) -> Bool {
+  if boosts is some(given) {
+    every _, boost in given { 0.0 < boost <= F64.max_value() }
+  }
 }
 
 spec fn is_allowed<K: Key>(key: K, leave_out: [K], among: [K]?) -> Bool {

@@ -28,10 +28,11 @@ pub fn shortlist(
   start: read Map<Text, F64>?,
   leave_out: [Text],
   among: [Text]?,
+  boosts: read Map<Text, F64>?,
 ) -> ShortlistOutcome<Text> {
   claim if succeeds {
     result.best_effort().entries.all(entry => not leave_out.has(entry.key))
   }
 
-  graph.shortlist(length, settings, restart, start, leave_out, among)
+  graph.shortlist(length, settings, restart, start, leave_out, among, boosts)
 }

@@ -1,6 +1,6 @@
 // Short lists, on graphs that are small enough to follow by hand.
 
-import pagerank { BadLength, Builder, Graph, Settings, ShortlistOutcome }
+import pagerank { BadBoost, BadLength, Builder, Graph, Settings, ShortlistOutcome }
 
 fn graph_of(links: [(Str, Str, F64)]) -> Graph<Text> {
   var builder = Builder<Text>.new()
@@ -140,4 +140,91 @@ test "what a ranking refuses is refused in the same way, whatever the length" {
   expect shop().shortlist(length, Settings { tolerance: -1.0 }) fails :bad_tolerance
   expect shop().shortlist(length, budget(0)) fails :bad_max_passes
   expect graph_of([]).shortlist(length) fails :no_nodes
+}
+
+fn boosting(take pairs: List<(Text, F64)>) -> Map<Text, F64> { Map<Text, F64>.of_pairs(pairs) }
+
+fn places(outcome: ShortlistOutcome<Text>) -> Text {
+  outcome.best_effort().entries
+    .map(entry => "{entry.key} {entry.best_place}-{entry.worst_place}")
+    .join(", ")
+}
+
+fn after_tent(boosts: read Map<Text, F64>?) -> ShortlistOutcome<Text> {
+  shop().shortlist(3, restart: only("tent"), leave_out: ["tent"], boosts: boosts)
+}
+
+test "a boost below 1 can take a key off the list" {
+  outcome = after_tent(boosting([("stove", 0.5)]))
+  expect places(outcome) == "fuel 1-1, tea 2-2, mug 3-3" and outcome is :settled(_)
+}
+
+test "a boost can bring a key onto the list, where it shows its plain score" {
+  outcome = after_tent(boosting([("lamp", 2.0)]))
+  expect places(outcome) == "stove 1-1, fuel 2-2, lamp 3-3"
+  expect outcome is :settled(list) and list.entries[2].score.to_fixed(2) == "0.06"
+}
+
+test "boosts of 1, and those for keys that aren't candidates, make no difference" {
+  outcome = after_tent(boosting([("stove", 1.0), ("tent", 0.5), ("canoe", 4.0)]))
+  expect entries(outcome) == "stove 0.1908 1-1, fuel 0.1757 2-2, tea 0.1159 3-3"
+  expect outcome is :settled(list) and list.passes == 39
+  expect outcome == after_tent(none) and outcome == after_tent(boosting([]))
+  expect after_tent(boosting([("lamp", 2.0), ("tent", 1e300)]))
+    == after_tent(boosting([("lamp", 2.0)]))
+}
+
+test "a boost doesn't make a candidate" {
+  boosts = boosting([("tea", 0.9), ("stove", 5.0)])
+  outcome = shop().shortlist(5, restart: only("kettle"), leave_out: ["kettle"], boosts: boosts)
+  expect places(outcome) == "mug 1-1, tea 2-2" and outcome is :settled(_)
+}
+
+test "a boost can make a true tie" {
+  graph = graph_of([("a", "c", 2.0), ("a", "b", 1.0)])
+  outcome = graph.shortlist(3, restart: only("a"), boosts: boosting([("c", 0.5)]))
+  expect entries(outcome) == "a 0.5405 1-1, c 0.3063 2-3, b 0.1532 2-3"
+  expect outcome is :converged(list) and list.passes == 143
+  expect graph.rank(restart: only("a")) is :converged(ranking) and ranking.passes == 143
+}
+
+test "a boosted list that's cut short states the ranking's bound" {
+  outcome = shop().shortlist(2, budget(10), boosts: boosting([("mug", 0.99)]))
+  expect entries(outcome) == "tea 0.3568 1-2, mug 0.3571 1-2"
+  expect outcome is :out_of_passes(list) and list.error_bound.to_fixed(4) == "0.0449"
+}
+
+test "the largest and smallest boosts don't blur the other places" {
+  boosts =
+    boosting([("lamp", F64.max_value()), ("stove", 5e-324), ("fuel", 5e-324), ("tea", 5e-324)])
+  outcome = shop().shortlist(7, boosts: boosts)
+  expect places(outcome) == "lamp 1-1, mug 2-2, kettle 3-3, tent 4-4, tea 5-5, fuel 6-6, stove 7-7"
+  expect outcome is :settled(_)
+}
+
+test "a boosted node that no score has reached yet could still come first" {
+  graph = graph_of([("a", "b", 1.0), ("b", "c", 1.0), ("c", "d", 1.0)])
+  (settings, boosts) = (Settings { damping: 0.01 }, boosting([("d", 1e9)]))
+  hurried = graph.shortlist(1, Settings { ..settings, max_passes: 2 }, only("a"), boosts: boosts)
+  expect places(hurried) == "a 1-2"
+  expect places(graph.shortlist(1, settings, only("a"), boosts: boosts)) == "d 1-1"
+}
+
+test "a boost that isn't finite and above 0 is refused, with its key" {
+  bad = each(0.0, -0.0, -1.0, F64.infinity(), -F64.infinity(), F64.nan())
+  (culprit, length) = (each("lamp", "canoe"), each(3, 0))
+  boosts = boosting([("tea", 2.0), (culprit, bad), ("mug", 0.0)])
+  expect shop().shortlist(length, boosts: boosts) fails BadBoost { key: culprit }
+  expect "{BadBoost { key: 1 }}" == "a boost has to be finite, and above 0"
+}
+
+test "a call that would be refused anyway isn't refused for its boosts" {
+  boosts = boosting([("lamp", 0.0)])
+  expect shop().shortlist(-1, boosts: boosts) fails BadLength {}
+  expect shop().shortlist(3, budget(0), boosts: boosts) fails :bad_max_passes
+  expect shop().shortlist(3, restart: only("canoe"), boosts: boosts) fails :unknown_restart_node(
+    "canoe"
+  )
+  expect shop()
+    .shortlist(3, start: boosting([("tea", -1.0)]), boosts: boosts) fails :bad_start_score("tea")
 }
