@@ -155,6 +155,17 @@ test "the bound holds down to the rounding limit, with many blocks of links" (se
 type AnyKey = Int where 0 <= it <= node_count
 type Length = Int where 0 <= it <= node_count + 1
 
+table Boost | value: F64 {
+  one       | 1.0
+  half      | 0.5
+  tenth     | 0.1
+  seven     | 7.0
+  slight    | 1.0000000000000002
+  huge      | 1e17
+  smallest  | 5e-324
+  largest   | 1.7976931348623157e308
+}
+
 data Request {
   length: Length,
   restart: Weights?,
@@ -167,6 +178,15 @@ test "a short list is the plain one, and its entries' true places are as it says
   case: Case,
   request: Request,
 ) {
+  check_list(case, request, none)
+}
+
+test "so is a boosted one" (case: Case, request: Request, boosts: [Boost; node_count + 1]) {
+  pairs = List.filled_by(boosts.size, key => (Int(key), boosts[key].value))
+  check_list(case, request, Map.of_pairs(pairs))
+}
+
+fn check_list(case: Case, request: Request, boosts: read Map<Int, F64>?) {
   (restart, start) = (request.restart.map(keyed), request.start.map(keyed))
   leave_out: List<Int> = if request.leave_out is some(key) { [key] } else { [] }
   among = request.among.map(keys => keys.map(key => Int(key)))
@@ -177,15 +197,17 @@ test "a short list is the plain one, and its entries' true places are as it says
     return
   }
 
-  truth = case.solve(weights).numerators
+  given = boosts else Map<Int, F64>()
+  truth = case.solve(weights).boosted(List.filled_by(node_count, node => given.get(node) else 1.0))
   candidates = List.filled_by(node_count, node => Int(node)).filter(node => {
     not truth[node].is_zero() and not leave_out.has(node) and (among?.has(node) else true)
   })
 
-  outcome = graph.shortlist(request.length, settings, restart, start, leave_out, among)
-  expect outcome == plain_list.shortlist(candidates, request.length, case.budget, max_passes => {
-    graph.rank(Settings { ..settings, max_passes }, restart, start)
-  })
+  outcome = graph.shortlist(request.length, settings, restart, start, leave_out, among, boosts)
+  expect outcome
+    == plain_list.shortlist(candidates, request.length, given, case.budget, max_passes => {
+      graph.rank(Settings { ..settings, max_passes }, restart, start)
+    })
 
   list = outcome.best_effort()
   expect list.passes <= graph.rank(settings, restart, start).best_effort().passes
@@ -195,4 +217,15 @@ test "a short list is the plain one, and its entries' true places are as it says
       <= 1 + candidates.count(node => truth[node].compare(truth[entry.key]) > 0)
     expect entry.worst_place >= candidates.count(node => truth[node].compare(truth[entry.key]) >= 0)
   }
+}
+
+test "boosts that are 1 for every candidate change nothing" (
+  case: Case,
+  length: Length,
+  boost: Boost,
+) {
+  boosts = Map<Int, F64>.of_pairs([(0, 1.0), (1, boost.value), (2, 1.0), (node_count, boost.value)])
+  (graph, settings) = (case.graph(), case.settings())
+  expect graph.shortlist(length, settings, leave_out: [1], boosts: boosts)
+    == graph.shortlist(length, settings, leave_out: [1])
 }

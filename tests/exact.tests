@@ -50,6 +50,12 @@ pub fn Exact.is_within(self, bound: F64, scores: [F64]) -> Bool {
   distance.compare(scaled(bound, places).mul(@denominator)) <= 0
 }
 
+// Returns each node's exact score times its boost, all scaled alike.
+pub fn Exact.boosted(self, boosts: [F64]) -> List<Integer> {
+  places = binary_places(boosts)
+  List.filled_by(boosts.size, node => @numerators[node].mul(scaled(boosts[node], places)))
+}
+
 // Whether the scores are within `bound` of the exact answer, on a graph that's too large to solve.
 // A step shrinks their error by the damping, so if it moves them by m, their error is at most
 // m / (1 - damping). This may say no of scores that are within the bound, but never the reverse.

@@ -1,4 +1,4 @@
-// A slow, plain short list, written from the ticket's words. It only uses the package's rankings.
+// A slow, plain short list, written from the tickets' words. It only uses the package's rankings.
 
 import pagerank { Entry, Outcome, Ranking, Shortlist, ShortlistOutcome }
 
@@ -6,12 +6,13 @@ import pagerank { Entry, Outcome, Ranking, Shortlist, ShortlistOutcome }
 pub fn shortlist(
   candidates: [Int],
   length: Size,
+  boosts: Map<Int, F64>,
   max_passes: Int,
   rank: fn(Int) -> Outcome<Int>,
 ) -> ShortlistOutcome<Int> {
   for passes in 1..=max_passes {
     outcome = rank(passes)
-    list = sift(outcome.best_effort(), candidates, length)
+    list = sift(outcome.best_effort(), candidates, length, boosts)
     if list.entries.all(entry => entry.best_place == entry.worst_place) { return :settled(list) }
     match outcome {
       :converged(_) => return :converged(list)
@@ -23,13 +24,41 @@ pub fn shortlist(
   panic("the budget is at least 1")
 }
 
-fn sift(ranking: Ranking<Int>, candidates: [Int], length: Size) -> Shortlist<Int> {
-  (scores, bound) = (candidates.map(key => ranking.scores[key]), ranking.error_bound)
-  entries = candidates.sorted_by(key => -ranking.scores[key]).first_items(length).map(key => {
-    score = ranking.scores[key]
-    best_place = 1 + scores.count(other => other - score > bound)
-    Entry { key, score, best_place, worst_place: scores.count(other => not score - other > bound) }
+fn sift(
+  ranking: Ranking<Int>,
+  candidates: [Int],
+  length: Size,
+  boosts: Map<Int, F64>,
+) -> Shortlist<Int> {
+  field = candidates.map(key => Runner {
+    key,
+    score: ranking.scores[key],
+    boost: boosts.get(key) else 1.0,
+  })
+
+  bound = ranking.error_bound
+  entries = field.sorted_by(runner => runner.sort_key()).first_items(length).map(runner => Entry {
+    key: runner.key,
+    score: runner.score,
+    best_place: 1 + field.count(other => other.lead_over(runner) > bound),
+    worst_place: field.count(other => not runner.lead_over(other) > bound),
   })
 
   Shortlist { entries, error_bound: bound, passes: ranking.passes }
+}
+
+data Runner { key: Int, score: F64, boost: F64 }
+
+// This falls as the boosted score rises. The exponents are added apart, so that nothing underflows.
+fn Runner.sort_key(self) -> (Bool, Int, F64) {
+  if @score == 0.0 { return (true, 0, 0.0) }
+  (score, boost) = (@score.frexp(), @boost.frexp())
+  (fraction, exponent) = (score.0 * boost.0).frexp()
+  (false, -(score.1 + boost.1 + exponent), -fraction)
+}
+
+// Returns the gap between the boosted scores, divided by the larger boost.
+fn Runner.lead_over(self, other: Runner) -> F64 {
+  larger = max(@boost, other.boost)
+  @score * (@boost / larger) - other.score * (other.boost / larger)
 }

@@ -157,7 +157,7 @@ test "twice the rounding limit is met where a link is repeated many times" (
 
 type ShortBudget = Int where 1 <= it <= 30
 
-test "a short list is the plain one" (
+test "a short list is the plain one, with boosts and without" (
   shape: Shape,
   count: NodeCount,
   seed: u32,
@@ -174,8 +174,16 @@ test "a short list is the plain one" (
 
   (graph, restart, start) = (sample.graph(), keyed(sample.restart), sample.start.map(keyed))
   settings = Settings { damping, max_passes: budget }
-  expect graph.shortlist(length, settings, restart, start, leave_out)
-    == plain_list.shortlist(candidates, length, budget, max_passes => {
-      graph.rank(Settings { damping, max_passes }, restart, start)
-    })
+  drawn = List.filled_by(1 + rng.below(count), _ => (Int(rng.below(count)), boost(edit rng)))
+  for boosts in [Map<Int, F64>(), Map.of_pairs(drawn)] {
+    expect graph.shortlist(length, settings, restart, start, leave_out, boosts: boosts)
+      == plain_list.shortlist(candidates, length, boosts, budget, max_passes => {
+        graph.rank(Settings { damping, max_passes }, restart, start)
+      })
+  }
+}
+
+// Most are from 1/2 to 3/2, but one in 16 may be as large or as small as a float can be.
+fn boost(edit rng: random.Rng) -> F64 {
+  (0.5 + rng.float()).ldexp(if rng.below(16) == 0 { rng.between(-1073, 1023) } else { 0 })
 }
