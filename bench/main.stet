@@ -1,6 +1,6 @@
 // Times a random graph that has ten links for each node, some hubs, and a tenth dead ends. The
 // argument is the number of nodes.
-import pagerank { Builder }
+import pagerank { Builder, Graph }
 import random
 
 fn main() -> u8 {
@@ -39,5 +39,24 @@ fn main() -> u8 {
 
   Console.print("a personal ranking {answered - asked}, in {personal.passes} passes")
   Console.print("its best ten {listed - answered}, in {list.passes} passes")
+
+  margins = Map.of_pairs(List.filled_by(node_count, node => (Int(node), 0.5 + rng.float())))
+  for length in [10, node_count] {
+    time_list("a plain", graph, length, restart, none)
+    time_list("a boosted", graph, length, restart, margins)
+  }
+
   0
+}
+
+fn time_list(
+  kind: Str,
+  graph: Graph<Int>,
+  length: Int,
+  restart: Map<Int, F64>,
+  boosts: read Map<Int, F64>?,
+) {
+  asked = Clock.monotonic()
+  list = graph.shortlist(length, restart: restart, boosts: boosts).best_effort()
+  Console.print("{kind} list of {length} {Clock.monotonic() - asked}, in {list.passes} passes")
 }

@@ -13,6 +13,7 @@ fn main() {
   check_ring()
   check_no_links()
   check_short_lists()
+  check_boosted_lists()
 }
 
 // Every node links to node 0, which is a dead end.
@@ -72,6 +73,40 @@ fn check_short_lists() {
     if not entry.best_place <= place <= entry.worst_place { panic("a true place is left out") }
   }
 }
+
+// Every exact score is the same, so the boosts alone decide the order. They're a shuffle of the
+// numbers from 1 to a million, times a scale that may take the products out of a float's range.
+fn check_boosted_lists() {
+  var builder = Builder<Int>.new()
+  for node in 0..node_count { builder.add_link(node, (node + 1) % node_count) }
+  graph = builder.build()
+  start = Map.of_pairs(List.filled_by(node_count, node => (Int(node), 1.0 + F64(node % 7) / 1e3)))
+  hurried = Settings { damping, max_passes: 1 }
+
+  for scale in [1.0, 5e-324] {
+    boosts = Map.of_pairs(List.filled_by(node_count, node => {
+      (Int(node), F64(1 + node_count - true_place(node)) * scale)
+    }))
+
+    :settled(ten) = graph.shortlist(10, Settings { damping, tolerance }, boosts: boosts)
+      else panic("the boosted ten didn't settle")
+    all = graph.shortlist(Int.max_value(), Settings { damping, tolerance }, boosts: boosts)
+      .best_effort()
+    rough = graph.shortlist(Int.max_value(), hurried, start: start, boosts: boosts).best_effort()
+    Console.print("{ten.passes} passes for the boosted ten, and {all.passes} for all")
+    if [ten, all, rough].map(list => list.entries.size) != [10, node_count, node_count] {
+      panic("a boosted list's size is wrong")
+    }
+
+    for entry in ten.entries + all.entries + rough.entries {
+      if not entry.best_place <= true_place(entry.key) <= entry.worst_place {
+        panic("a true boosted place is left out")
+      }
+    }
+  }
+}
+
+fn true_place(node: Int) -> Int { 1 + node * 7919 % node_count }
 
 fn check(ranking: Ranking<Int>, exact: fn(Int) -> F64) {
   scores = ranking.scores.values()

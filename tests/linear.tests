@@ -31,10 +31,24 @@ fn build_and_rank(shape: Shape, damping: F64, size: Size, max_passes: Int) -> In
 }
 
 // The same for a short list. It starts from jumbled scores, so that there's something to sort.
-fn build_and_list(shape: Shape, length: Int, size: Size, max_passes: Int) -> Int {
+fn build_and_list(
+  shape: Shape,
+  length: Int,
+  size: Size,
+  max_passes: Int,
+  boosts: read Map<Int, F64>? = none,
+) -> Int {
   restart = Map<Int, F64>.of_pairs([(0, 1.0)])
   start = Map.of_pairs(List.filled_by(size, node => (Int(node), F64(node * 7919 % size))))
-  build(shape, size).shortlist(length, Settings { max_passes }, restart, start).best_effort().passes
+  outcome =
+    build(shape, size).shortlist(length, Settings { max_passes }, restart, start, boosts: boosts)
+  outcome.best_effort().passes
+}
+
+// The same with jumbled boosts of very different sizes, so that narrow and wide spans are mixed.
+fn build_and_boost(shape: Shape, length: Int, size: Size, max_passes: Int) -> Int {
+  boosts = Map.of_pairs(List.filled_by(size, node => (Int(node), (1.1).powi(node * 31 % 101))))
+  build_and_list(shape, length, size, max_passes, boosts)
 }
 
 test "the runs that are counted take all their passes" {
@@ -43,6 +57,10 @@ test "the runs that are counted take all their passes" {
 
 test "so do the short lists" {
   expect build_and_list(each(Shape.all), each(10, 1_000_000), each(1000, 8000), 5) == 5
+}
+
+test "and the boosted ones" {
+  expect build_and_boost(each(Shape.all), each(10, 1_000_000), each(1000, 8000), 5) == 5
 }
 
 test "one of them stalls, and is steadied within those passes" {
