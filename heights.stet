@@ -8,7 +8,9 @@ const lift = (2.0).powi(600)
 
 // A higher height always means a higher exact product, since rounding never swaps two numbers. An
 // overflow doesn't either. Only one score can be above 1, so it can't make two of them tie.
-pub inline fn height(score: F64, boost: F64) -> Height {
+pub fn height(score: F64, boost: F64) -> Height {
+  claim never panics
+
   product = score * boost
   if product > F64.smallest_normal() { return bits_of(product) }
 
@@ -27,7 +29,15 @@ pub data Span { low: Height, height: Height, high: Height }
 const downward = 1.0 - F64.epsilon()
 const upward = 1.0 + F64.epsilon()
 
-pub inline fn Span.new(score: F64, boost: F64, bound: F64) -> Span {
+pub fn Span.new(score: F64, boost: F64, bound: F64) -> Span {
+  claim never panics
+  claim result.height == height(score, boost)
+  claim if score >= 0.0 and is_boost(boost) and bound >= 0.0 { result.is_proper() }
+
+  prove if score >= 0.0 and bound >= 0.0 { not (score - bound) * downward > score }
+  prove if score >= 0.0 and bound >= 0.0 { (score + bound) * upward >= score }
+  proof heights_rise((score - bound) * downward, score, boost)
+  proof heights_rise(score, (score + bound) * upward, boost)
   Span {
     low: height((score - bound) * downward, boost),
     height: height(score, boost),
@@ -39,4 +49,45 @@ pub inline fn Span.new(score: F64, boost: F64, bound: F64) -> Span {
 // the two scores. So the spans may overlap, as long as neither reaches the other's own height.
 pub inline fn Span.is_above(self, other: Span) -> Bool {
   @low > other.height and @height > other.high
+}
+
+// The claims above use these definitions.
+
+pub spec fn is_boost(boost: F64) -> Bool { 0.0 < boost <= F64.max_value() }
+
+pub spec fn Span.is_proper(self) -> Bool { @low <= @height <= @high }
+
+proof fn heights_rise(lower: F64, higher: F64, boost: F64) {
+  claim if not lower > higher and higher >= 0.0 and is_boost(boost) {
+    height(lower, boost) <= height(higher, boost)
+  }
+
+  if 0.0 < lower <= higher and is_boost(boost) {
+    products_rise(lower, higher, boost)
+    products_rise(lower, higher, lift)
+    prove lower * lift > 0.0 and boost * lift > 0.0
+    products_rise(lower * lift, higher * lift, boost * lift)
+    bits_rise(lower * boost, higher * boost)
+    bits_rise((lower * lift) * (boost * lift), (higher * lift) * (boost * lift))
+  }
+}
+
+proof fn products_rise(lower: F64, higher: F64, factor: F64) {
+  require 0.0 < lower <= higher, factor > 0.0
+
+  claim 0.0 <= lower * factor <= higher * factor
+}
+
+proof fn bits_rise(lower: F64, higher: F64) {
+  require 0.0 <= lower <= higher
+
+  claim bits_of(lower) <= bits_of(higher)
+}
+
+// Where the products fit in a float, heights order them just as multiplying by hand does.
+pub proof fn heights_follow_products(a: F64, a_boost: F64, b: F64, b_boost: F64) {
+  require a * a_boost > F64.smallest_normal(), b * b_boost >= 0.0
+
+  claim (height(a, a_boost) > height(b, b_boost)) == (a * a_boost > b * b_boost)
+  claim (height(a, a_boost) == height(b, b_boost)) == (a * a_boost == b * b_boost)
 }

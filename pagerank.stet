@@ -6,7 +6,8 @@
 
 pub module
 
-import ./places { Contest, Placing, are_numbers, have_scores }
+import ./heights { is_boost }
+import ./places { Contest, Placing, are_boosts, are_numbers, boost_in, have_scores }
 import ./sums
 import ./transitions { Link, Transitions, is_reachable, leads_to }
 import ./walk
@@ -266,7 +267,7 @@ pub fn Graph.shortlist(
       and is_valid(settings)
       and @accepts(restart, start)
       and length >= 0
-      and are_boosts(boosts))
+      and accepts_boosts(boosts))
 
   // Nothing is offered that was ruled out, or that no walker can reach.
   claim if succeeds {
@@ -283,13 +284,14 @@ pub fn Graph.shortlist(
     result.best_effort().entries.size == min(length, candidates.size)
   }
 
-  // It makes one run, with these settings and candidates, and reports just what that found.
+  // It makes one run, with these settings, candidates and boosts, and reports just what that found.
   claim walk.run.calls.size <= 1
   claim if succeeds {
     last walk.run(moves: moves, settings: used, contest: watched) returned found
       and identical((moves, used), (@moves, settings))
       and watched is some(held)
       and held.candidates.map(node => Int(node)) == candidates
+      and @is_boosted_by(held, boosts)
       and @names(
         result.best_effort().entries,
         held.placings(found.scores, found.error_bound),
@@ -349,7 +351,7 @@ fn Graph.contest(
   among: [K]?,
   take boosts: List<F64>,
 ) -> Contest fails RankError<K> {
-  proved require length >= 0, boosts.is_empty() or boosts.size == @nodes.size
+  proved require length >= 0, are_boosts(boosts), boosts.is_empty() or boosts.size == @nodes.size
 
   claim if @accepts(restart, none) { succeeds }
   claim if succeeds {
@@ -362,15 +364,39 @@ fn Graph.contest(
       }
   }
 
+  claim if succeeds {
+    (every node in result.candidates {
+      boost_in(result.boosts, node) == boost_in(old boosts, node)
+    })
+      and result.boosts.is_empty()
+        == every node in result.candidates { boost_in(result.boosts, node) == 1.0 }
+  }
+
   (visited, allowed) = (@visited(damping, restart), @allowed(leave_out, among))
   Contest(List.filled_by(@nodes.size, node => visited[node] and allowed[node]), length, boosts)
 }
 
 // Returns every node's boost, or an empty list if none were given.
 fn Graph.boosts_by_node(self, boosts: read Map<K, F64>?) -> List<F64> fails BadBoost<K> {
+  claim succeeds == accepts_boosts(boosts)
+  claim if fails BadBoost { key } { not is_boost(boost_for(key, boosts)) }
+  claim if succeeds {
+    are_boosts(result)
+      and (result.is_empty() or result.size == @nodes.size)
+      and every node in 0..@nodes.size {
+        boost_in(result, node) == boost_for(@nodes.key_at(node), boosts)
+      }
+  }
+
   given = boosts else return []
   var by_node = List.filled(@nodes.size, 1.0)
   for key, boost in given {
+    invariant by_node.size == @nodes.size and are_boosts(by_node)
+    invariant every node in 0..@nodes.size {
+      spec seen = @nodes.key_at(node)
+      by_node[node] == if _rest.has(seen) { 1.0 } else { given.get(seen) else 1.0 }
+    }
+
     if not (boost.is_finite() and boost > 0.0) { fail BadBoost { key } }
     if @nodes.position(key) is some(node) { by_node[node] = boost }
   }
@@ -580,10 +606,22 @@ spec fn are_sure<K: Key + Copy + Owned>(entries: [Entry<K>]) -> Bool {
   every entry in entries { entry.best_place == entry.worst_place }
 }
 
-spec fn are_boosts<K: Key>(boosts: read Map<K, F64>?) -> Bool {
+spec fn accepts_boosts<K: Key>(boosts: read Map<K, F64>?) -> Bool {
   if boosts is some(given) {
-    every _, boost in given { 0.0 < boost <= F64.max_value() }
+    every _, boost in given { is_boost(boost) }
   }
+}
+
+spec fn boost_for<K: Key>(key: K, boosts: read Map<K, F64>?) -> F64 { boosts?.get(key) else 1.0 }
+
+// Whether each candidate has the boost that was given for its key. If those are all 1, the contest
+// has no boosts at all, and so is the one that a call without any would have.
+spec fn Graph.is_boosted_by(self, contest: Contest, boosts: read Map<K, F64>?) -> Bool {
+  (every node in contest.candidates {
+    node < @nodes.size and boost_in(contest.boosts, node) == boost_for(@nodes.key_at(node), boosts)
+  })
+    and contest.boosts.is_empty()
+      == every node in contest.candidates { boost_in(contest.boosts, node) == 1.0 }
 }
 
 spec fn is_allowed<K: Key>(key: K, leave_out: [K], among: [K]?) -> Bool {

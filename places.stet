@@ -1,8 +1,8 @@
 // Picks the candidates with the highest boosted scores, and works out which places each could
 // really hold.
 
-import ./heights { Height, Span, bits_of }
-import ./sweep
+import ./heights { Span, bits_of, is_boost }
+import ./sweep { are_falling }
 
 // The nodes that may be listed, in ascending order, and how many of them are. `boosts` has every
 // node's boost, or is empty if each candidate's is 1.
@@ -12,7 +12,8 @@ pub type Contest {
   pub readonly boosts: List<F64>,
 }
   claim is_ascending(@candidates) and @length <= @candidates.size
-  claim @boosts.is_empty() or have_scores(@candidates, @boosts)
+  claim @candidates.size <= u32.max_value()
+  claim are_boosts(@boosts) and (@boosts.is_empty() or have_scores(@candidates, @boosts))
 
 pub data Placing { node: u32, best: Int, worst: Int }
 
@@ -21,12 +22,18 @@ data Field { scores: [F64], boosts: [F64] }
 
 pub fn Contest.new(is_candidate: [Bool], length: Int, take boosts: List<F64> = []) -> Contest {
   proved require length >= 0, is_candidate.size <= u32.max_value()
-  proved require boosts.is_empty() or boosts.size == is_candidate.size
+  proved require are_boosts(boosts), boosts.is_empty() or boosts.size == is_candidate.size
 
   claim result.candidates.map(node => Int(node))
     == range_list(0, is_candidate.size).filter(node => is_candidate[node])
   claim every node in result.candidates { node < is_candidate.size and is_candidate[node] }
   claim result.length == min(length, result.candidates.size)
+  claim every node in result.candidates {
+    boost_in(result.boosts, node) == boost_in(old boosts, node)
+  }
+
+  claim result.boosts.is_empty()
+    == every node in result.candidates { boost_in(old boosts, node) == 1.0 }
 
   var candidates = List<u32>()
   for node, may_be_listed in is_candidate {
@@ -64,12 +71,14 @@ pub fn Contest.placings(self, scores: [F64], bound: F64) -> List<Placing> {
   }
 
   field = @field(scores)
+  prove covers(field, @candidates)
   listed = leaders(@candidates, field, @length)
   proof the_first_are_top(@candidates, in_order(@candidates, field), field, @length)
   last = listed.last() else return []
   if not @boosts.is_empty() { return boosted_places(listed, @candidates, field, bound) }
 
   // Every entry is clearly ahead of the other candidates, so they can't affect its places.
+  prove @candidates.has(last) and has_node(field, last)
   near = @candidates.filter(node => not field.is_clearly_ahead(last, node, bound))
   prove is_ascending(near)
   spec kept = near
@@ -110,13 +119,44 @@ fn place(node: u32, rivals: [u32], field: Field, bound: F64) -> Placing {
 
 // With boosts they can be anywhere, so it takes a sweep to count them.
 fn boosted_places(listed: [u32], candidates: [u32], field: Field, bound: F64) -> List<Placing> {
-  entries = listed.map(node => field.span(node, bound))
+  proved require not field.boosts.is_empty(), are_boosts(field.boosts)
+  proved require not listed.is_empty(), covers(field, listed), is_in_order(listed, field)
+  proved require is_ascending(candidates),
+    covers(field, candidates),
+    candidates.size <= u32.max_value()
+
+  claim terminates
+  claim never panics
+  claim result.map(placing => placing.node) == listed
+  claim if is_sound(field, bound) {
+    every placing in result {
+      placing.best == best_place(candidates, field, bound, placing.node)
+        and placing.worst == worst_place(candidates, field, bound, placing.node)
+    }
+  }
+
+  entries = field.spans(listed, bound)
 
   // Every entry is above any candidate that this is above, so those can't affect its places.
   var weakest = copy entries[entries.size - 1]
   for entry in entries { weakest.low = min(weakest.low, entry.low) }
+  prove every entry in entries { weakest.low <= entry.low and weakest.height <= entry.height }
   near = candidates.filter(node => not weakest.is_above(field.span(node, bound)))
-  rivals = in_order(near, field).map(node => field.span(node, bound))
+  prove is_ascending(near)
+  spec kept = near
+  prove kept == candidates.filter(other => not weakest.is_above(span_at(field, bound, other)))
+  order = in_order(near, field)
+  rivals = field.spans(order, bound)
+  prove every at, node in listed {
+    if is_sound(field, bound) {
+      1 + rivals.count(rival => rival.is_above(entries[at]))
+          == best_place(candidates, field, bound, node)
+        and rivals.size - rivals.count(rival => entries[at].is_above(rival))
+          == worst_place(candidates, field, bound, node)
+    }
+  } by {
+    only_near_spans_count(candidates, kept, order, field, bound, weakest, node)
+  }
 
   (above, below) = (sweep.count_above(entries, rivals), sweep.count_below(entries, rivals))
   List.filled_by(listed.size, at => {
@@ -138,18 +178,34 @@ pub fn Contest.is_settled(self, scores: [F64], bound: F64) -> Bool {
   }
 
   field = @field(scores)
+  prove covers(field, @candidates)
   front = leaders(@candidates, field, @length + 1)
   spec order = in_order(@candidates, field)
-  prove every at in 0..@length {
-    if are_numbers(scores) and bound >= 0.0 {
-      is_sure(@candidates, field, bound, order[at]) == stands_clear(order, field, bound, at)
-    }
+  prove order.size == @candidates.size
+  prove front == order[..min(@length + 1, order.size)]
+  prove if is_sound(field, bound) and @length > 0 {
+    (every node in order[..@length] { is_sure(@candidates, field, bound, node) })
+      == stands_clear(order, field, bound, @length)
   } by {
-    neighbors_decide(@candidates, order, field, bound, at)
+    what_settles(@candidates, order, field, bound, @length)
   }
 
   for at in 1..front.size {
+    invariant every done in 1..at { leads(field, bound, order[done - 1], order[done]) }
+
+    prove field.is_clearly_ahead(front[at - 1], front[at], bound)
+      == leads(field, bound, order[at - 1], order[at])
     if not field.is_clearly_ahead(front[at - 1], front[at], bound) { return false }
+  }
+
+  prove if is_sound(field, bound) and @length > 0 {
+    (if field.boosts.is_empty() { leads_the_rest(order, field, bound, @length - 1) })
+      and leads_the_rest(order, field, bound, @length - 1) == every node in @candidates {
+        height_at(field, node) >= height_at(field, order[@length - 1])
+          or leads(field, bound, order[@length - 1], node)
+      }
+  } by {
+    the_last_decides(@candidates, order, field, bound, @length - 1)
   }
 
   // With no boosts, none of the rest is closer than the first of them. With boosts, one from far
@@ -162,7 +218,7 @@ pub fn Contest.is_settled(self, scores: [F64], bound: F64) -> Bool {
   })
 }
 
-inline fn Field.height(self, node: u32) -> Height {
+inline fn Field.height(self, node: u32) -> Int {
   if @boosts.is_empty() {
     bits_of(@scores[node])
   } else {
@@ -172,6 +228,15 @@ inline fn Field.height(self, node: u32) -> Height {
 
 inline fn Field.span(self, node: u32, bound: F64) -> Span {
   Span(@scores[node], @boosts[node], bound)
+}
+
+fn Field.spans(self, nodes: [u32], bound: F64) -> List<Span> {
+  proved require not @boosts.is_empty(), covers(self, nodes), is_in_order(nodes, self)
+
+  claim never panics
+  claim result == nodes.map(node => span_at(self, bound, node)) and are_falling(result)
+
+  nodes.map(node => @span(node, bound))
 }
 
 inline fn Field.is_clearly_ahead(self, node: u32, other: u32, bound: F64) -> Bool {
@@ -194,14 +259,21 @@ fn leaders(nodes: [u32], field: Field, count: Int) -> List<u32> {
   claim never panics
   claim result == in_order(nodes, field)[..min(count, nodes.size)]
 
+  prove every node in nodes { field.height(node) == height_at(field, node) }
   floor = floor_for(nodes, field, count)
   spec order = in_order(nodes, field)
-  var found = in_order(nodes.filter(node => field.height(node) > floor), field)
+  prove order.size == nodes.size
+  above = nodes.filter(node => field.height(node) > floor)
+  prove above == nodes.filter(node => height_at(field, node) > floor)
+  var found = in_order(above, field)
+  prove found.size == nodes.count(node => height_at(field, node) > floor)
   prove is_front(found, nodes, field, floor + 1)
   proof front_comes_first(found, nodes, order, field, floor + 1)
   if found.size < count {
     level = nodes.filter(node => field.height(node) == floor)
+    prove level == nodes.filter(node => height_at(field, node) == floor)
     prove is_ascending(level)
+    prove level.size == nodes.count(node => height_at(field, node) == floor)
     prove found.size + level.size == nodes.count(node => height_at(field, node) >= floor)
     found += level
     prove is_front(found, nodes, field, floor)
@@ -265,15 +337,33 @@ pub spec fn are_numbers(scores: [F64]) -> Bool {
   every score in scores { score >= 0.0 }
 }
 
+pub spec fn are_boosts(boosts: [F64]) -> Bool {
+  every boost in boosts { is_boost(boost) }
+}
+
+spec fn is_sound(field: Field, bound: F64) -> Bool {
+  are_numbers(field.scores) and are_boosts(field.boosts) and bound >= 0.0
+}
+
 spec fn covers(field: Field, nodes: [u32]) -> Bool {
-  have_scores(nodes, field.scores) and (field.boosts.is_empty() or have_scores(nodes, field.boosts))
+  every node in nodes { has_node(field, node) }
+}
+
+spec fn has_node(field: Field, node: u32) -> Bool {
+  node < field.scores.size and (field.boosts.is_empty() or node < field.boosts.size)
 }
 
 spec fn score_at(field: Field, node: Int) -> F64 { field.scores.get(node) else 0.0 }
 
-spec fn boost_at(field: Field, node: Int) -> F64 { field.boosts.get(node) else 1.0 }
+pub spec fn boost_in(boosts: [F64], node: Int) -> F64 { boosts.get(node) else 1.0 }
+
+spec fn boost_at(field: Field, node: Int) -> F64 { boost_in(field.boosts, node) }
 
 spec fn height_at(field: Field, node: Int) -> Int {
+  opaque
+
+  claim Int.min_value() < result <= Int.max_value()
+
   if field.boosts.is_empty() { return bits_of(score_at(field, node)) }
   heights.height(score_at(field, node), boost_at(field, node))
 }
@@ -301,6 +391,7 @@ spec fn is_top(listed: [u32], nodes: [u32], field: Field) -> Bool {
 }
 
 spec fn leads(field: Field, bound: F64, a: u32, b: u32) -> Bool {
+  opaque
   if field.boosts.is_empty() { return score_at(field, a) - score_at(field, b) > bound }
   span_at(field, bound, a).is_above(span_at(field, bound, b))
 }
@@ -322,10 +413,14 @@ spec fn is_sure(nodes: [u32], field: Field, bound: F64, node: u32) -> Bool {
   best_place(nodes, field, bound, node) == worst_place(nodes, field, bound, node)
 }
 
-spec fn stands_clear(order: [u32], field: Field, bound: F64, at: Int) -> Bool {
+spec fn leads_the_rest(order: [u32], field: Field, bound: F64, at: Int) -> Bool {
   0 <= at < order.size
-    and (at == 0 or leads(field, bound, order[at - 1], order[at]))
-    and (at + 1 == order.size or leads(field, bound, order[at], order[at + 1]))
+    and every later in at + 1..order.size { leads(field, bound, order[at], order[later]) }
+}
+
+spec fn stands_clear(order: [u32], field: Field, bound: F64, length: Int) -> Bool {
+  leads_the_rest(order, field, bound, length - 1)
+    and every at in 1..length { leads(field, bound, order[at - 1], order[at]) }
 }
 
 spec fn is_falling(nodes: [u32], field: Field) -> Bool {
@@ -383,7 +478,9 @@ proof fn only_rivals_count(
   last: u32,
   node: u32,
 ) {
-  require are_numbers(field.scores), bound >= 0.0, score_at(field, node) >= score_at(field, last)
+  require is_sound(field, bound),
+    field.boosts.is_empty(),
+    score_at(field, node) >= score_at(field, last)
   require near == nodes.filter(other => not leads(field, bound, last, other)),
     is_permutation(rivals, near)
 
@@ -397,31 +494,149 @@ proof fn only_rivals_count(
   }
 }
 
-proof fn neighbors_decide(nodes: [u32], order: [u32], field: Field, bound: F64, at: Int) {
-  require are_numbers(field.scores), bound >= 0.0, 0 <= at < order.size
+proof fn only_near_spans_count(
+  nodes: [u32],
+  near: [u32],
+  rivals: [u32],
+  field: Field,
+  bound: F64,
+  weakest: Span,
+  node: u32,
+) {
+  require is_sound(field, bound), not field.boosts.is_empty()
+  require weakest.low <= span_at(field, bound, node).low,
+    weakest.height <= span_at(field, bound, node).height
+  require near == nodes.filter(other => not weakest.is_above(span_at(field, bound, other))),
+    is_permutation(rivals, near)
+
+  spec entry = span_at(field, bound, node)
+  spec spans = rivals.map(other => span_at(field, bound, other))
+  claim 1 + spans.count(rival => rival.is_above(entry)) == best_place(nodes, field, bound, node)
+  claim spans.size - spans.count(rival => entry.is_above(rival))
+    == worst_place(nodes, field, bound, node)
+
+  prove every other in nodes {
+    if weakest.is_above(span_at(field, bound, other)) {
+      leads(field, bound, node, other) and not leads(field, bound, other, node)
+    }
+  } by {
+    a_leader_is_higher(field, bound, node, other)
+    a_leader_is_higher(field, bound, other, node)
+  }
+
+  prove best_place(rivals, field, bound, node) == best_place(nodes, field, bound, node)
+  prove worst_place(rivals, field, bound, node) == worst_place(nodes, field, bound, node)
+}
+
+proof fn a_leader_is_higher(field: Field, bound: F64, a: u32, b: u32) {
+  require is_sound(field, bound)
+
+  claim if leads(field, bound, a, b) { height_at(field, a) > height_at(field, b) }
+}
+
+proof fn leads_carry_on(field: Field, bound: F64, a: u32, b: u32, c: u32) {
+  require is_sound(field, bound), leads(field, bound, a, b)
+
+  claim if leads(field, bound, b, c) { leads(field, bound, a, c) }
+  claim if field.boosts.is_empty() and height_at(field, b) >= height_at(field, c) {
+    leads(field, bound, a, c)
+  }
+
+  a_leader_is_higher(field, bound, a, b)
+  a_leader_is_higher(field, bound, b, c)
+  if field.boosts.is_empty() and height_at(field, b) >= height_at(field, c) {
+    prove score_at(field, b) >= score_at(field, c)
+  }
+}
+
+proof fn sure_means_clear(nodes: [u32], order: [u32], field: Field, bound: F64, at: Int) {
+  require is_sound(field, bound), 0 <= at < order.size
   require is_permutation(order, nodes), is_in_order(order, field)
 
-  claim is_sure(nodes, field, bound, order[at]) == stands_clear(order, field, bound, at)
+  claim is_sure(nodes, field, bound, order[at])
+    == (leads_the_rest(order, field, bound, at)
+      and every earlier in 0..at { leads(field, bound, order[earlier], order[at]) })
 
   node = order[at]
-  prove is_falling(order, field)
   prove best_place(nodes, field, bound, node) == best_place(order, field, bound, node)
   prove worst_place(nodes, field, bound, node) == worst_place(order, field, bound, node)
-  prove every other in order[at..] { not leads(field, bound, other, node) }
+  prove every other in order[at..] { not leads(field, bound, other, node) } by {
+    a_leader_is_higher(field, bound, other, node)
+  }
+
   prove best_place(order, field, bound, node) == best_place(order[..at], field, bound, node)
-  prove every other in order[..at + 1] { not leads(field, bound, node, other) }
+  prove every other in order[..at + 1] { not leads(field, bound, node, other) } by {
+    a_leader_is_higher(field, bound, node, other)
+  }
+
   prove worst_place(order, field, bound, node)
     == at + 1 + worst_place(order[at + 1..], field, bound, node)
-  prove if at > 0 and leads(field, bound, order[at - 1], node) {
-    every other in order[..at] { leads(field, bound, other, node) }
-  }
-
-  prove if at + 1 < order.size and leads(field, bound, node, order[at + 1]) {
-    every other in order[at + 1..] { leads(field, bound, node, other) }
-  }
-
   prove (worst_place(order[at + 1..], field, bound, node) == 0)
-    == (at + 1 == order.size or leads(field, bound, node, order[at + 1]))
+    == leads_the_rest(order, field, bound, at)
+  prove (best_place(order[..at], field, bound, node) == at + 1)
+    == every earlier in 0..at { leads(field, bound, order[earlier], node) }
+}
+
+proof fn neighbors_decide(order: [u32], field: Field, bound: F64, length: Int) {
+  require is_sound(field, bound),
+    0 < length <= order.size,
+    leads_the_rest(order, field, bound, length - 1)
+  require every at in 1..length { leads(field, bound, order[at - 1], order[at]) }
+
+  claim every at in 0..length { leads_the_rest(order, field, bound, at) }
+  decreases length
+
+  if length > 1 {
+    prove every later in length..order.size {
+      leads(field, bound, order[length - 2], order[later])
+    } by {
+      leads_carry_on(field, bound, order[length - 2], order[length - 1], order[later])
+    }
+
+    neighbors_decide(order, field, bound, length - 1)
+  }
+}
+
+proof fn what_settles(nodes: [u32], order: [u32], field: Field, bound: F64, length: Int) {
+  require is_sound(field, bound), 0 < length <= order.size
+  require is_permutation(order, nodes), is_in_order(order, field)
+
+  claim (every node in order[..length] { is_sure(nodes, field, bound, node) })
+    == stands_clear(order, field, bound, length)
+
+  if stands_clear(order, field, bound, length) {
+    neighbors_decide(order, field, bound, length)
+    prove every at in 0..length { is_sure(nodes, field, bound, order[at]) } by {
+      sure_means_clear(nodes, order, field, bound, at)
+    }
+  } else {
+    prove every at in 0..length {
+      if is_sure(nodes, field, bound, order[at]) { leads_the_rest(order, field, bound, at) }
+    } by {
+      sure_means_clear(nodes, order, field, bound, at)
+    }
+  }
+}
+
+// What's left to ask of the last entry, once it's known to lead the next candidate.
+proof fn the_last_decides(nodes: [u32], order: [u32], field: Field, bound: F64, at: Int) {
+  require is_sound(field, bound), 0 <= at < order.size
+  require is_permutation(order, nodes), is_in_order(order, field)
+  require at + 1 == order.size or leads(field, bound, order[at], order[at + 1])
+
+  claim if field.boosts.is_empty() { leads_the_rest(order, field, bound, at) }
+  claim leads_the_rest(order, field, bound, at) == every node in nodes {
+    height_at(field, node) >= height_at(field, order[at]) or leads(field, bound, order[at], node)
+  }
+
+  if at + 1 < order.size { a_leader_is_higher(field, bound, order[at], order[at + 1]) }
+  prove every later in at + 1..order.size {
+    nodes.has(order[later])
+      and height_at(field, order[later]) < height_at(field, order[at])
+      and if field.boosts.is_empty() { leads(field, bound, order[at], order[later]) }
+  } by {
+    leads_carry_on(field, bound, order[at], order[at + 1], order[later])
+  }
 }
 
 proof fn the_first_are_top(nodes: [u32], order: [u32], field: Field, length: Int) {
@@ -431,7 +646,7 @@ proof fn the_first_are_top(nodes: [u32], order: [u32], field: Field, length: Int
 }
 
 proof fn leads_are_partitioned(order: [u32], field: Field, bound: F64, node: u32) {
-  require is_in_order(order, field)
+  require is_in_order(order, field), field.boosts.is_empty()
 
   claim if are_numbers(field.scores) {
     order.is_partitioned(other => leads(field, bound, other, node))

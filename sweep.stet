@@ -8,17 +8,38 @@ import ./tally { Tally }
 
 // Says for each entry how many rivals are above it. Both lists have their highest first.
 pub fn count_above(entries: [Span], rivals: [Span]) -> List<Int> {
+  proved require are_falling(entries), are_falling(rivals), rivals.size <= u32.max_value()
+
+  claim terminates
+  claim never panics
+  claim result.size == entries.size
+    and every at, entry in entries { result[at] == rivals.count(rival => rival.is_above(entry)) }
+
   var by_low = copy rivals
   by_low.sort_by_int(rival => -rival.low)
 
   // The tally has the rank of each rival whose low end is above the current entry's height.
-  var tally = Tally(rivals.size), added = 0, counts = List<Int>()
-  for entry in entries {
+  var tally = Tally(u32(rivals.size)), added = 0, counts = List<Int>()
+  for at, entry in entries {
+    invariant 0 <= added <= by_low.size and tally.largest == rivals.size
+    invariant tally.numbers == by_low[..added].map(rival => higher(rivals, rival.height))
+    invariant every rival in by_low[..added] { at > 0 and rival.low > entries[at - 1].height }
+    invariant counts.size == at and every done, count in counts {
+      count == rivals.count(rival => rival.is_above(entries[done]))
+    }
+
     while added < by_low.size and by_low[added].low > entry.height {
+      decreases by_low.size - added
+      invariant 0 <= added <= by_low.size and tally.largest == rivals.size
+      invariant tally.numbers == by_low[..added].map(rival => higher(rivals, rival.height))
+      invariant every rival in by_low[..added] { rival.low > entry.height }
+
       tally.add(rank(rivals, by_low[added].height))
       added += 1
     }
 
+    prove every rival in by_low[added..] { rival.low <= entry.height }
+    proof the_tally_has_those_above(rivals, by_low, added, entry)
     counts.push(tally.count_below(rank(rivals, entry.high)))
   }
 
@@ -27,14 +48,83 @@ pub fn count_above(entries: [Span], rivals: [Span]) -> List<Int> {
 
 // The same, for the rivals that are below each entry.
 pub fn count_below(entries: [Span], rivals: [Span]) -> List<Int> {
+  proved require are_falling(entries), are_falling(rivals), rivals.size <= u32.max_value()
+
+  claim terminates
+  claim never panics
+  claim result.size == entries.size
+    and every at, entry in entries { result[at] == rivals.count(rival => entry.is_above(rival)) }
+
+  prove every at, entry in entries {
+    upside_down(rivals).count(rival => rival.is_above(upside_down(entries)[entries.size - 1 - at]))
+      == rivals.count(rival => entry.is_above(rival))
+  } by {
+    flipping_swaps_sides(rivals, entry)
+  }
+
   count_above(upside_down(entries), upside_down(rivals)).reversed()
 }
 
 // Returns how many rivals are higher than this.
 fn rank(rivals: [Span], height: Height) -> Int {
+  proved require are_falling(rivals)
+
+  claim terminates
+  claim never panics
+  claim result == higher(rivals, height)
+
   rivals.partition_point(rival => rival.height > height)
 }
 
 fn upside_down(spans: [Span]) -> List<Span> {
-  spans.reversed().map(span => Span { low: -span.high, height: -span.height, high: -span.low })
+  claim never panics
+  claim result == spans.reversed().map(span => flipped(span))
+  claim if are_falling(spans) { are_falling(result) }
+
+  spans.reversed().map(span => flipped(span))
+}
+
+fn flipped(span: Span) -> Span {
+  Span { low: -span.high, height: -span.height, high: -span.low }
+}
+
+// The claims above use these definitions.
+
+pub spec fn are_falling(spans: [Span]) -> Bool {
+  every j in 0..spans.size {
+    every i in 0..j { spans[i].height >= spans[j].height }
+  }
+}
+
+spec fn higher(rivals: [Span], height: Int) -> Int { rivals.count(rival => rival.height > height) }
+
+proof fn the_tally_has_those_above(rivals: [Span], by_low: [Span], added: Int, entry: Span) {
+  require is_permutation(by_low, rivals), 0 <= added <= by_low.size
+  require every rival in by_low[..added] { rival.low > entry.height }
+  require every rival in by_low[added..] { rival.low <= entry.height }
+
+  spec ranks = by_low[..added].map(rival => higher(rivals, rival.height))
+  claim ranks.count(rank => rank < higher(rivals, entry.high))
+    == rivals.count(rival => rival.is_above(entry))
+
+  prove every rival in by_low[..added] {
+    (higher(rivals, rival.height) < higher(rivals, entry.high)) == rival.is_above(entry)
+  } by {
+    ranks_keep_order(rivals, rival, entry.high)
+  }
+
+  prove by_low[added..].count(rival => rival.is_above(entry)) == 0
+  prove by_low.count(rival => rival.is_above(entry))
+    == by_low[..added].count(rival => rival.is_above(entry))
+}
+
+proof fn ranks_keep_order(rivals: [Span], rival: Span, height: Int) {
+  require rivals.has(rival)
+
+  claim (higher(rivals, rival.height) < higher(rivals, height)) == (rival.height > height)
+}
+
+proof fn flipping_swaps_sides(rivals: [Span], entry: Span) {
+  claim rivals.reversed().map(span => flipped(span)).count(rival => rival.is_above(flipped(entry)))
+    == rivals.count(rival => entry.is_above(rival))
 }

@@ -119,31 +119,75 @@ pub proof fn there_is_one_answer(walk: Walk, unit: Int, a: [Int], b: [Int]) {
 }
 
 // If the scores are within the bound, a candidate's true place is between its best and worst ones,
-// whether it wins every exact tie or loses every one.
+// whether it wins every exact tie or loses every one. A node that's beyond `boosts` has a boost
+// of 1.
 pub proof fn the_places_hold(
   walk: Walk,
   scores: [Int],
   answer: [Int],
+  boosts: [Int],
   bound: Int,
   candidates: [Int],
   node: Int,
 ) {
   require walk.distance(scores, answer) <= bound, candidates.has(node)
   require every other in candidates { 0 <= other < walk.restart.size }
+  require every boost in boosts { boost > 0 }
 
-  spec best = 1 + candidates.count(other => entry(scores, other) - entry(scores, node) > bound)
-  spec worst = candidates.count(other => not entry(scores, node) - entry(scores, other) > bound)
-  claim best <= 1 + candidates.count(other => entry(answer, other) > entry(answer, node))
-  claim worst >= candidates.count(other => entry(answer, other) >= entry(answer, node))
+  spec best = 1 + candidates.count(other => leads(scores, boosts, bound, other, node))
+  spec worst = candidates.count(other => not leads(scores, boosts, bound, node, other))
+  spec truth = boosted(answer, boosts, node)
+  claim best <= 1 + candidates.count(other => boosted(answer, boosts, other) > truth)
+  claim worst >= candidates.count(other => boosted(answer, boosts, other) >= truth)
 
   prove every other in candidates {
-    if other != node {
-      gap(entry(scores, other), entry(answer, other))
-          + gap(entry(scores, node), entry(answer, node))
-        <= bound
-    }
+    (if leads(scores, boosts, bound, other, node) { boosted(answer, boosts, other) > truth })
+      and if leads(scores, boosts, bound, node, other) { truth > boosted(answer, boosts, other) }
   } by {
-    two_errors_fit(walk.restart.size, scores, answer, min(node, other), max(node, other))
+    a_lead_is_real(walk, scores, answer, boosts, bound, other, node)
+    a_lead_is_real(walk, scores, answer, boosts, bound, node, other)
+  }
+}
+
+spec fn boost_of(boosts: [Int], node: Int) -> Int { boosts.get(node) else 1 }
+
+spec fn boosted(scores: [Int], boosts: [Int], node: Int) -> Int {
+  boost_of(boosts, node) * entry(scores, node)
+}
+
+spec fn leads(scores: [Int], boosts: [Int], bound: Int, a: Int, b: Int) -> Bool {
+  boosted(scores, boosts, a) - boosted(scores, boosts, b)
+    > max(boost_of(boosts, a), boost_of(boosts, b)) * bound
+}
+
+proof fn a_lead_is_real(
+  walk: Walk,
+  scores: [Int],
+  answer: [Int],
+  boosts: [Int],
+  bound: Int,
+  a: Int,
+  b: Int,
+) {
+  require walk.distance(scores, answer) <= bound,
+    0 <= a < walk.restart.size,
+    0 <= b < walk.restart.size
+  require every boost in boosts { boost > 0 }
+
+  claim if leads(scores, boosts, bound, a, b) {
+    boosted(answer, boosts, a) > boosted(answer, boosts, b)
+  }
+
+  prove bound >= 0
+
+  if a != b {
+    two_errors_fit(walk.restart.size, scores, answer, min(a, b), max(a, b))
+    (a_error, b_error) =
+      (gap(entry(scores, a), entry(answer, a)), gap(entry(scores, b), entry(answer, b)))
+    larger = max(boost_of(boosts, a), boost_of(boosts, b))
+    prove boosted(scores, boosts, a) - boosted(answer, boosts, a) <= larger * a_error
+    prove boosted(answer, boosts, b) - boosted(scores, boosts, b) <= larger * b_error
+    prove larger * a_error + larger * b_error <= larger * bound
   }
 }
 
