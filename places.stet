@@ -141,6 +141,7 @@ fn boosted_places(listed: [u32], candidates: [u32], field: Field, bound: F64) ->
   var weakest = copy entries[entries.size - 1]
   for entry in entries { weakest.low = min(weakest.low, entry.low) }
   prove every entry in entries { weakest.low <= entry.low and weakest.height <= entry.height }
+  prove every node in candidates { field.span(node, bound) == span_at(field, bound, node) }
   near = candidates.filter(node => not weakest.is_above(field.span(node, bound)))
   prove is_ascending(near)
   spec kept = near
