@@ -137,10 +137,8 @@ fn boosted_places(listed: [u32], candidates: [u32], field: Field, bound: F64) ->
 
   entries = field.spans(listed, bound)
 
-  // Every entry is above any candidate that this is above, so those can't affect its places.
-  var weakest = copy entries[entries.size - 1]
-  for entry in entries { weakest.low = min(weakest.low, entry.low) }
-  prove every entry in entries { weakest.low <= entry.low and weakest.height <= entry.height }
+  // Every entry is above the other candidates, so they can't affect its places.
+  weakest = weakest_of(entries)
   prove every node in candidates { field.span(node, bound) == span_at(field, bound, node) }
   near = candidates.filter(node => not weakest.is_above(field.span(node, bound)))
   prove is_ascending(near)
@@ -163,6 +161,18 @@ fn boosted_places(listed: [u32], candidates: [u32], field: Field, bound: F64) ->
   List.filled_by(listed.size, at => {
     Placing { node: listed[at], best: 1 + above[at], worst: rivals.size - below[at] }
   })
+}
+
+// Returns a span that's only above what all of these are above.
+fn weakest_of(entries: [Span]) -> Span {
+  proved require not entries.is_empty(), are_falling(entries)
+
+  claim never panics
+  claim every entry in entries { result.low <= entry.low and result.height <= entry.height }
+
+  var weakest = entries[entries.size - 1]
+  for entry in entries { weakest.low = min(weakest.low, entry.low) }
+  weakest
 }
 
 // Whether each entry's best and worst places are the same. That's so when each is clearly ahead of
@@ -227,7 +237,9 @@ inline fn Field.height(self, node: u32) -> Int {
   }
 }
 
-inline fn Field.span(self, node: u32, bound: F64) -> Span {
+fn Field.span(self, node: u32, bound: F64) -> Span {
+  claim result == span_at(self, bound, node)
+
   Span(@scores[node], @boosts[node], bound)
 }
 
