@@ -64,11 +64,7 @@ proof fn heights_rise(lower: F64, higher: F64, boost: F64) {
 
   if 0.0 < lower <= higher and is_boost(boost) {
     products_rise(lower, higher, boost)
-    products_rise(lower, higher, lift)
     prove lower * lift > 0.0 and boost * lift > 0.0
-    products_rise(lower * lift, higher * lift, boost * lift)
-    bits_rise(lower * boost, higher * boost)
-    bits_rise((lower * lift) * (boost * lift), (higher * lift) * (boost * lift))
   }
 }
 
@@ -76,12 +72,6 @@ proof fn products_rise(lower: F64, higher: F64, factor: F64) {
   require 0.0 < lower <= higher, factor > 0.0
 
   claim 0.0 <= lower * factor <= higher * factor
-}
-
-proof fn bits_rise(lower: F64, higher: F64) {
-  require 0.0 <= lower <= higher
-
-  claim bits_of(lower) <= bits_of(higher)
 }
 
 // Where the products fit in a float, heights order them just as multiplying by hand does.

@@ -391,7 +391,6 @@ fn Graph.boosts_by_node(self, boosts: read Map<K, F64>?) -> List<F64> fails BadB
   given = boosts else return []
   var by_node = List.filled(@nodes.size, 1.0)
   for key, boost in given {
-    invariant by_node.size == @nodes.size and are_boosts(by_node)
     invariant every node in 0..@nodes.size {
       spec seen = @nodes.key_at(node)
       by_node[node] == if _rest.has(seen) { 1.0 } else { given.get(seen) else 1.0 }

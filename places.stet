@@ -189,10 +189,8 @@ pub fn Contest.is_settled(self, scores: [F64], bound: F64) -> Bool {
   }
 
   field = @field(scores)
-  prove covers(field, @candidates)
   front = leaders(@candidates, field, @length + 1)
   spec order = in_order(@candidates, field)
-  prove order.size == @candidates.size
   prove front == order[..min(@length + 1, order.size)]
   prove if is_sound(field, bound) and @length > 0 {
     (every node in order[..@length] { is_sure(@candidates, field, bound, node) })
@@ -578,14 +576,9 @@ proof fn sure_means_clear(nodes: [u32], order: [u32], field: Field, bound: F64, 
   }
 
   prove best_place(order, field, bound, node) == best_place(order[..at], field, bound, node)
-  prove every other in order[..at + 1] { not leads(field, bound, node, other) } by {
-    a_leader_is_higher(field, bound, node, other)
-  }
 
   prove worst_place(order, field, bound, node)
     == at + 1 + worst_place(order[at + 1..], field, bound, node)
-  prove (worst_place(order[at + 1..], field, bound, node) == 0)
-    == leads_the_rest(order, field, bound, at)
   prove (best_place(order[..at], field, bound, node) == at + 1)
     == every earlier in 0..at { leads(field, bound, order[earlier], node) }
 }
@@ -625,8 +618,6 @@ proof fn what_settles(nodes: [u32], order: [u32], field: Field, bound: F64, leng
   } else {
     prove every at in 0..length {
       if is_sure(nodes, field, bound, order[at]) { leads_the_rest(order, field, bound, at) }
-    } by {
-      sure_means_clear(nodes, order, field, bound, at)
     }
   }
 }

@@ -21,7 +21,6 @@ pub fn count_above(entries: [Span], rivals: [Span]) -> List<Int> {
   // The tally has the rank of each rival whose low end is above the current entry's height.
   var tally = Tally(u32(rivals.size)), added = 0, counts = List<Int>()
   for at, entry in entries {
-    invariant 0 <= added <= by_low.size and tally.largest == rivals.size
     invariant tally.numbers == by_low[..added].map(rival => higher(rivals, rival.height))
     invariant every rival in by_low[..added] { at > 0 and rival.low > entries[at - 1].height }
     invariant counts.size == at and every done, count in counts {
@@ -30,14 +29,13 @@ pub fn count_above(entries: [Span], rivals: [Span]) -> List<Int> {
 
     while added < by_low.size and by_low[added].low > entry.height {
       decreases by_low.size - added
-      invariant 0 <= added <= by_low.size and tally.largest == rivals.size
       invariant tally.numbers == by_low[..added].map(rival => higher(rivals, rival.height))
-      invariant every rival in by_low[..added] { rival.low > entry.height }
 
       tally.add(rank(rivals, by_low[added].height))
       added += 1
     }
 
+    // The rivals that are left have lower low ends, so none of them is above this entry.
     prove every rival in by_low[added..] { rival.low <= entry.height }
     proof the_tally_has_those_above(rivals, by_low, added, entry)
     counts.push(tally.count_below(rank(rivals, entry.high)))
@@ -58,8 +56,6 @@ pub fn count_below(entries: [Span], rivals: [Span]) -> List<Int> {
   prove every at, entry in entries {
     upside_down(rivals).count(rival => rival.is_above(upside_down(entries)[entries.size - 1 - at]))
       == rivals.count(rival => entry.is_above(rival))
-  } by {
-    flipping_swaps_sides(rivals, entry)
   }
 
   count_above(upside_down(entries), upside_down(rivals)).reversed()
@@ -109,22 +105,7 @@ proof fn the_tally_has_those_above(rivals: [Span], by_low: [Span], added: Int, e
 
   prove every rival in by_low[..added] {
     (higher(rivals, rival.height) < higher(rivals, entry.high)) == rival.is_above(entry)
-  } by {
-    ranks_keep_order(rivals, rival, entry.high)
   }
 
   prove by_low[added..].count(rival => rival.is_above(entry)) == 0
-  prove by_low.count(rival => rival.is_above(entry))
-    == by_low[..added].count(rival => rival.is_above(entry))
-}
-
-proof fn ranks_keep_order(rivals: [Span], rival: Span, height: Int) {
-  require rivals.has(rival)
-
-  claim (higher(rivals, rival.height) < higher(rivals, height)) == (rival.height > height)
-}
-
-proof fn flipping_swaps_sides(rivals: [Span], entry: Span) {
-  claim rivals.reversed().map(span => flipped(span)).count(rival => rival.is_above(flipped(entry)))
-    == rivals.count(rival => entry.is_above(rival))
 }

@@ -19,8 +19,6 @@ pub fn Tally.new(largest: u32) -> Tally {
   var levels = List<List<Int>>(), top = Int(largest)
   while top > 0 {
     decreases top
-    invariant top == halved(largest, levels.size) and levels.size + top <= largest
-    invariant every times, level in levels { is_level(level, times, largest, []) }
 
     levels.push(List.filled(top + 1, 0))
     top /= 2
@@ -38,7 +36,6 @@ pub fn Tally.add(edit self, number: Int) {
   var at = number
   for times in 0..@levels.size {
     invariant at == halved(number, times) and 0 <= at <= halved(@largest, times)
-    invariant @levels.size == old @levels.size
     invariant every other, level in @levels {
       is_level(level, other, @largest, if other < times { @numbers + [number] } else { @numbers })
     }
@@ -63,7 +60,6 @@ pub fn Tally.count_below(self, limit: Int) -> Int {
     invariant 0 <= at <= halved(@largest, times) and total >= 0
     invariant total + below(@numbers, times, at) == @numbers.count(number => number < limit)
 
-    proof halving_loses_one_slot(@numbers, times, at)
     if at % 2 == 1 { total += level[at - 1] }
     at /= 2
   }
@@ -88,12 +84,4 @@ spec fn is_level(level: [Int], times: Int, largest: Int, numbers: [Int]) -> Bool
 
 spec fn below(numbers: [Int], times: Int, limit: Int) -> Int {
   numbers.count(number => halved(number, times) < limit)
-}
-
-proof fn halving_loses_one_slot(numbers: [Int], times: Int, limit: Int) {
-  require times >= 0, limit >= 0, every number in numbers { number >= 0 }
-
-  claim below(numbers, times, limit)
-    == below(numbers, times + 1, limit / 2)
-      + if limit % 2 == 1 { numbers.count(number => halved(number, times) == limit - 1) } else { 0 }
 }

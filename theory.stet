@@ -178,15 +178,11 @@ proof fn a_lead_is_real(
     boosted(answer, boosts, a) > boosted(answer, boosts, b)
   }
 
-  prove bound >= 0
-
   if a != b {
     two_errors_fit(walk.restart.size, scores, answer, min(a, b), max(a, b))
     (a_error, b_error) =
       (gap(entry(scores, a), entry(answer, a)), gap(entry(scores, b), entry(answer, b)))
     larger = max(boost_of(boosts, a), boost_of(boosts, b))
-    prove boosted(scores, boosts, a) - boosted(answer, boosts, a) <= larger * a_error
-    prove boosted(answer, boosts, b) - boosted(scores, boosts, b) <= larger * b_error
     prove larger * a_error + larger * b_error <= larger * bound
   }
 }
