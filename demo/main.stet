@@ -49,6 +49,11 @@ fn main() {
   suggestions = graph.shortlist(3, restart: purchases, leave_out: purchases.keys())
   show_list("After a tent", suggestions.best_effort())
 
+  // The shop earns twice as much on a lamp.
+  margins = Map<Text, F64>.of_pairs([("lamp", 2.0)])
+  boosted = graph.shortlist(3, restart: purchases, leave_out: purchases.keys(), boosts: margins)
+  show_list("With lamps boosted", boosted.best_effort())
+
   // Earlier scores are a head start when the graph has hardly changed.
   updated = graph_of(sales + [("tent", "lamp", 1.0)])
   :converged(warm) = updated.rank(start: overall.scores) else fail NotConverged {}
