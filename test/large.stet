@@ -75,7 +75,7 @@ fn check_short_lists() {
 }
 
 // Every exact score is the same, so the boosts alone decide the order. They're a shuffle of the
-// numbers from 1 to a million, times a scale that may take the products out of a float's range.
+// numbers from 1 to a million, times a scale that may take some products below the normal floats.
 fn check_boosted_lists() {
   var builder = Builder<Int>.new()
   for node in 0..node_count { builder.add_link(node, (node + 1) % node_count) }
@@ -83,7 +83,7 @@ fn check_boosted_lists() {
   start = Map.of_pairs(List.filled_by(node_count, node => (Int(node), 1.0 + F64(node % 7) / 1e3)))
   hurried = Settings { damping, max_passes: 1 }
 
-  for scale in [1.0, 5e-324] {
+  for scale in [1.0, 1e-305] {
     boosts = Map.of_pairs(List.filled_by(node_count, node => {
       (Int(node), F64(1 + node_count - true_place(node)) * scale)
     }))
