@@ -1,5 +1,7 @@
 // Compares boosted scores, which may be too small for a float, and says when one is surely higher.
 
+import ./tiny { products_rise }
+
 // Stands for a boosted score. Only the order of heights means anything.
 pub type Height = Int where it > Int.min_value()
 
@@ -66,12 +68,6 @@ proof fn heights_rise(lower: F64, higher: F64, boost: F64) {
     products_rise(lower, higher, boost)
     prove lower * lift > 0.0 and boost * lift > 0.0
   }
-}
-
-proof fn products_rise(lower: F64, higher: F64, factor: F64) {
-  require 0.0 < lower <= higher, factor > 0.0
-
-  claim 0.0 <= lower * factor <= higher * factor
 }
 
 // Where the products fit in a float, heights order them just as multiplying by hand does.

@@ -2,6 +2,7 @@
 
 import math
 import ./sums
+import ./tiny { none_tiny }
 import ./weights { none_negative, normalize }
 
 // A plain sum of n terms can be off by n roundings, so a node with millions of incoming links would
@@ -35,7 +36,7 @@ pub type Transitions {
   pub readonly links: ProofOnly<List<Link>>,
 }
   claim @incoming.columns.size == @links.size
-  claim none_negative(@incoming.values)
+  claim none_negative(@incoming.values) and none_tiny(@incoming.values)
   claim every source in @incoming.columns { source < @node_count() }
   claim @dead_ends.size <= @node_count()
   // The dead ends are all listed, once each, and no other node is.

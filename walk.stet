@@ -5,6 +5,7 @@ import ./bound { error_bound }
 import ./circling { Stretch, has_stalled }
 import ./places { Contest, have_scores }
 import ./sums
+import ./tiny { none_tiny }
 import ./transitions { Transitions, leads_to }
 import ./weights { none_negative }
 
@@ -33,6 +34,7 @@ pub fn run(
   require restart.size == start.size, settings.max_passes >= 1
   proved require restart.size == moves.node_count()
   proved require 0.0 <= settings.damping < 1.0, none_negative(restart), none_negative(start)
+  proved require none_tiny(restart), none_tiny(start)
   proved require if contest is some(watched) { have_scores(watched.candidates, restart) }
 
   claim terminates
@@ -129,6 +131,10 @@ fn reason_to_stop(settings: Settings, passes: Int, bound: F64, is_settled: Bool)
 fn pass(moves: Transitions, restart: [F64], damping: F64, scores: [F64], edit next: [F64]) {
   require scores.size == restart.size, next.size == restart.size
   proved require restart.size == moves.node_count()
+
+  // A tiny number would slow this pass down, or the next one.
+  proved require none_tiny(restart), none_tiny(scores)
+  claim none_tiny(next)
 
   // It reads each node's links once, and the dead ends once. test/linear.sh counts all of its work.
   claim Transitions.inflow.calls.size == next.size and Transitions.stranded.calls.size == 1

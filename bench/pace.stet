@@ -2,6 +2,7 @@
 // such a pass does no more work. A processor is just far slower at some of it. test/pace.sh runs
 // this.
 import pagerank { Builder, Graph, Outcome, Settings }
+import random
 
 // The fault that this looks for makes a pass take ten to fifty times as long.
 const most_slowdown = 3.0
@@ -9,7 +10,8 @@ const most_slowdown = 3.0
 data Slowdown { call: Text, factor: F64 }
 
 fn main() -> u8 {
-  slowdowns = customer_after_customer() + one_start_at_a_high_damping() + tiny_weights()
+  slowdowns =
+    customer_after_customer() + one_start_at_a_high_damping() + tiny_weights() + drawn_sizes()
   slow = slowdowns.filter(slowdown => slowdown.factor > most_slowdown)
   for slowdown in slow {
     Console.print("{slowdown.call}: a pass took {slowdown.factor.to_fixed(1)} times as long")
@@ -45,12 +47,12 @@ fn time_per_pass<E>(call: fn() -> Int fails E) -> F64 {
 const goods = 10_000
 
 // The goods are in aisles of 100, and each mostly sells with its partner.
-fn shop() -> Builder<Int> {
+fn shop(aisle_weight: F64 = 1.0) -> Builder<Int> {
   var builder = Builder<Int>.new()
   for good in 0..goods {
     builder.add_link(good, good ^ 1, 30.0)
     for step in 2..=10 {
-      builder.add_link(good, good / 100 * 100 + (good + step) % 100)
+      builder.add_link(good, good / 100 * 100 + (good + step) % 100, aisle_weight)
     }
   }
 
@@ -166,4 +168,79 @@ fn Request.rank(self) -> Int {
   passes = checked(@graph.rank(restart: @restart, start: @start), [(100, "0.262024")])
   if passes != 114 { panic("a request's passes are wrong") }
   passes
+}
+
+// How large each kind of number in a call is.
+data Sizes { links: F64, restart: F64, start: F64, damping: F64, boosts: F64 }
+
+// Numbers that do no harm alone may have a subnormal product, so they're drawn together.
+fn drawn_sizes() -> List<Slowdown> {
+  var rng = random.new(1), slowdowns = List<Slowdown>()
+  usual = Trial(Sizes { links: 0.1, restart: 0.1, start: 0.1, damping: 0.85, boosts: 1.0 })
+  for _ in 0..150 {
+    sizes = Sizes {
+      links: any_size(edit rng),
+      restart: any_size(edit rng),
+      start: any_size(edit rng),
+      damping: if rng.below(4) == 0 { any_size(edit rng) } else { 0.85 },
+      boosts: any_size(edit rng),
+    }
+
+    unusual = Trial(sizes)
+    for call in Call.all {
+      passes = unusual.make(call, 30)
+      slowdowns.push(
+        compare(
+          "{call.name}, {sizes}",
+          () => usual.make(call, passes),
+          () => unusual.make(call, passes),
+        )
+      )
+    }
+  }
+
+  slowdowns
+}
+
+// A third are ordinary, a third are about the smallest normal float, and the rest are anything.
+fn any_size(edit rng: random.Rng) -> F64 {
+  (0.5).ldexp(-[rng.below(10), rng.between(990, 1073), rng.below(1074)][rng.below(3)])
+}
+
+type Call = ranking | list | boosted_list
+
+data Trial {
+  graph: Graph<Int>,
+  damping: F64,
+  restart: Map<Int, F64>,
+  start: Map<Int, F64>,
+  boosts: Map<Int, F64>,
+}
+
+fn Trial.new(sizes: Sizes) -> Trial {
+  Trial {
+    graph: shop(sizes.links).build(),
+    damping: sizes.damping,
+    restart: one_and_the_rest(sizes.restart),
+    start: one_and_the_rest(sizes.start),
+    boosts: one_and_the_rest(sizes.boosts),
+  }
+}
+
+// Good 100 gets 1, and the others get between `size` and twice that.
+fn one_and_the_rest(size: F64) -> Map<Int, F64> {
+  Map.of_pairs(List.filled_by(goods, good => {
+    (Int(good), if good == 100 { 1.0 } else { size * (1.0 + F64(good * 31 % 101) / 101.0) })
+  }))
+}
+
+// Returns the call's passes.
+fn Trial.make(self, call: Call, max_passes: Int) -> Int {
+  settings = Settings { damping: @damping, max_passes }
+  match call {
+    :ranking => @graph.rank(settings, @restart, @start).best_effort().passes
+    :list => @graph.shortlist(10, settings, @restart, @start).best_effort().passes
+    :boosted_list =>
+      @graph.shortlist(10, settings, @restart, @start, boosts: @boosts).best_effort().passes
+  }
 }

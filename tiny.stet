@@ -1,0 +1,32 @@
+// Keeps a pass clear of subnormal floats, which a processor may take fifty times as long to
+// multiply.
+//
+// So a score or a chance is never tiny: it's either 0, or large enough that the product of two is a
+// normal float.
+
+// The square of this is a normal float. Callers need their scores' digits down to 1e-100, and even
+// a tiny amount from every link in every pass would add up to far less than the last of those.
+const least = 1e-150
+
+// The claims of other modules use these definitions.
+
+pub spec fn is_tiny(x: F64) -> Bool { 0.0 < x < least }
+
+pub spec fn none_tiny(values: [F64]) -> Bool {
+  every value in values { not is_tiny(value) }
+}
+
+pub proof fn products_are_normal(a: F64, b: F64) {
+  require a > 0.0, b > 0.0, not is_tiny(a), not is_tiny(b)
+
+  claim a * b > F64.smallest_normal()
+
+  products_rise(least, a, b)
+  products_rise(least, b, least)
+}
+
+pub proof fn products_rise(lower: F64, higher: F64, factor: F64) {
+  require 0.0 < lower <= higher, factor > 0.0
+
+  claim 0.0 <= lower * factor <= higher * factor
+}
