@@ -4,7 +4,8 @@
 None.
 
 ## Rules that must always hold
-1. The scores are never further from the exact answer than the result says, however the run ended.
+1. The scores are never further from the exact answer than the result says, however small they are
+   and however the run ended.
 2. In a ranking, every node gets a score, none is negative, and they add up to one, up to rounding.
 3. I'm told "converged" exactly when the bound is within my tolerance, unless I asked for a short
    list and it's settled. My budget of passes is never overspent.
@@ -12,7 +13,7 @@ None.
 5. Where I start from changes how long it takes, and never the answer that's approached.
 6. Input that has no meaning is refused and changes nothing. All other input is ranked.
 7. A pass takes time in proportion to the nodes and links, for a short list of any length too, with
-   or without boosts.
+   or without boosts. Where I start from, and how small my weights are, never make it much slower.
 8. Given enough passes in one run, the bound comes within twice the rounding limit, on any graph. So
    a tolerance below the limit ends `:rounding_limit`, and one of twice the limit or more is met.
    A short list that settles stops there instead.
@@ -29,6 +30,9 @@ None.
 - The "exact answer" is that for the weights and the damping as the F64s that were passed in.
 - A cold start begins at the restart weights, so a node that no walker can reach scores exactly 0.
   After a warm start it may keep a trace of its earlier score, which the bound covers.
+- A score below 1e-150 becomes 0, and so does a link's, a restart's or a starting score's share of
+  its total. That's far enough below 1e-100 that larger scores keep their digits, though a sum that
+  lay just halfway between two floats but for such a trace may round the other way.
 - Earlier scores are only a hint, so they may come from a graph that has since changed. New nodes
   start at 0, and if no positive score is left, the start is cold.
 - A restart weight for a key that isn't in the graph is refused even if it's 0, as the key may be a

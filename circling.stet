@@ -11,6 +11,7 @@
 //
 // The bound doesn't rest on any of this. A mean is only a start for the next pass, like a warm one.
 
+import ./tiny { none_tiny }
 import ./weights { none_negative, normalize }
 
 // Whether a pass's change has shrunk by less than half of what it would in exact arithmetic.
@@ -42,6 +43,7 @@ pub fn Stretch.steady(edit self, edit scores: [F64], change: F64) {
 
   claim @node_count() == scores.size
   claim if none_negative(old scores) { none_negative(scores) }
+  claim if none_tiny(old scores) { none_tiny(scores) }
 
   var travelled = 0.0
   for node, score in scores {
@@ -62,7 +64,9 @@ pub fn Stretch.steady(edit self, edit scores: [F64], change: F64) {
 }
 
 fn Stretch.mean(self) -> List<F64>? {
-  claim if result is some(mean) { mean.size == @node_count() and none_negative(mean) }
+  claim if result is some(mean) {
+    mean.size == @node_count() and none_negative(mean) and none_tiny(mean)
+  }
 
   var mean = copy @origin
   for node, offset in @offsets { mean[node] = max(mean[node] + offset / F64(@passes), 0.0) }

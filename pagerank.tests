@@ -206,3 +206,49 @@ test "a failure's message says what was wanted, and leaves out the key" {
   unknown: RankError<Text> = :unknown_restart_node("ann@example.com")
   expect "{unknown}" == "a restart weight is for a node that isn't in the graph"
 }
+
+// The score is just over 1e-100, and its last digit comes from 1,024 scores of 1e-118.
+test "a small score keeps its last digit, even if that comes from far smaller ones" {
+  var builder = Builder<Int>.new()
+  builder.add_link(0, 0)
+  builder.add_link(0, 1, (1.0).ldexp(-331))
+  builder.add_link(2, 1)
+  for node in 3..3 + 1024 {
+    builder.add_link(0, node, (1.0).ldexp(-391))
+    builder.add_link(node, 2)
+  }
+
+  // Each run takes one pass, and the longest path has three links.
+  (graph, restart) = (builder.build(), Map<Int, F64>.of_pairs([(0, 1.0)]))
+  var scores = Map<Int, F64>.of_pairs([(0, 1.0), (3, each(0.0, 1e-200, 5e-324))])
+  for _ in 0..3 {
+    scores = graph.rank(Settings { damping: 0.5 }, restart, scores).best_effort().scores
+  }
+
+  expect scores[1] == (1.0 + F64.epsilon()).ldexp(-332)
+}
+
+test "scores fall along a chain as they should, down to 1e-100" {
+  var builder = Builder<Int>.new()
+  for node in 0..120 {
+    builder.add_link(node, 0)
+    builder.add_link(node, node + 1, 1e-3)
+  }
+
+  // The tolerance is soon met, so only carrying on takes a score to the end of the chain.
+  (graph, restart) = (builder.build(), Map<Int, F64>.of_pairs([(0, 1.0)]))
+  var scores = copy restart
+  for _ in 0..200 {
+    scores = graph.rank(restart: restart, start: scores).best_effort().scores
+  }
+
+  step = 0.85 * 1e-3 / 1.001
+  for node, score in scores {
+    expected = (1.0 - step) * step.powi(node)
+    if expected >= 1e-100 {
+      expect score.is_near(expected, 1e-13 * expected)
+    } else {
+      expect score < 1e-100
+    }
+  }
+}

@@ -67,6 +67,7 @@ pub fn Transitions.new(node_count: Size, links: [Link]) -> Transitions {
       identical(outgoing.values[at], unscaled.values[at])
     }
 
+    invariant none_tiny(outgoing.values[..outgoing.starts[node]])
     invariant dead_ends.map(end => Int(end)) == dead_ends_of(links, node)
 
     (from, to) = (outgoing.starts[node], outgoing.starts[node + 1])
@@ -251,6 +252,7 @@ fn Rows.transposed(self) -> Rows {
   claim never panics
   claim result.starts.size == @starts.size and result.columns.size == @columns.size
   claim if none_negative(@values) { none_negative(result.values) }
+  claim if none_tiny(@values) { none_tiny(result.values) }
   claim every column in result.columns { column < @starts.size - 1 }
   claim every row in 0..@starts.size - 1 {
     result.starts[row + 1] == result.starts[row] + @columns.count(column => column == row)
@@ -282,7 +284,8 @@ fn Rows.with_room<T>(row_count: Size, items: [T], row_of: fn(T) -> u32) -> Rows 
   proved require row_count <= u32.max_value(), every item in items { row_of(item) < row_count }
 
   claim result.starts.size == row_count + 1 and result.columns.size == items.size
-  claim none_negative(result.values) and every column in result.columns { column == 0 }
+  claim none_negative(result.values) and none_tiny(result.values)
+  claim every column in result.columns { column == 0 }
   claim every row in 0..=row_count {
     result.starts[row] == items.count(item => row_of(item) < row)
   }

@@ -5,7 +5,7 @@ import ./bound { error_bound }
 import ./circling { Stretch, has_stalled }
 import ./places { Contest, have_scores }
 import ./sums
-import ./tiny { none_tiny }
+import ./tiny { flush, none_tiny }
 import ./transitions { Transitions, leads_to }
 import ./weights { none_negative }
 
@@ -140,10 +140,13 @@ fn pass(moves: Transitions, restart: [F64], damping: F64, scores: [F64], edit ne
   claim Transitions.inflow.calls.size == next.size and Transitions.stranded.calls.size == 1
 
   // The walkers at dead ends are shared out with those who restart, by the same weights.
-  spec following = damping / math.exact_sum(scores)
+  spec following = flush(damping / math.exact_sum(scores))
   spec jumping = following * moves.stranded(scores) + (1.0 - damping)
   claim every node in 0..next.size {
-    identical(next[node], following * moves.inflow(node, scores) + jumping * restart[node])
+    identical(
+      next[node],
+      flush(following * flush(moves.inflow(node, scores)) + jumping * restart[node]),
+    )
   }
 
   claim shuns_outsiders(moves, restart, next)
@@ -152,7 +155,7 @@ fn pass(moves: Transitions, restart: [F64], damping: F64, scores: [F64], edit ne
   }
 
   // Dividing by the total keeps its rounding from building up over many passes.
-  follow = damping / sums.positive(math.exact_sum(scores))
+  follow = flush(damping / sums.positive(math.exact_sum(scores)))
   jump = follow * moves.stranded(scores) + (1.0 - damping)
   for node in 0..next.size {
     invariant if 0.0 <= damping < 1.0 and none_negative(restart) and none_negative(scores) {
@@ -161,7 +164,7 @@ fn pass(moves: Transitions, restart: [F64], damping: F64, scores: [F64], edit ne
 
     proof nothing_from_nothing(follow, jump, restart[node])
 
-    next[node] = follow * moves.inflow(node, scores) + jump * restart[node]
+    next[node] = flush(follow * flush(moves.inflow(node, scores)) + jump * restart[node])
   }
 }
 

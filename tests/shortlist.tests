@@ -228,3 +228,9 @@ test "a call that would be refused anyway isn't refused for its boosts" {
   expect shop()
     .shortlist(3, start: boosting([("tea", -1.0)]), boosts: boosts) fails :bad_start_score("tea")
 }
+
+test "a node whose score is too small to keep still has its place" {
+  outcome = graph_of([("a", "b", 1.0), ("a", "c", 1e-310)]).shortlist(5, restart: only("a"))
+  expect places(outcome) == "a 1-1, b 2-2, c 3-3"
+  expect outcome is :settled(list) and list.passes == 30
+}
