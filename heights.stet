@@ -1,24 +1,56 @@
 // Compares boosted scores, which may be too small for a float, and says when one is surely higher.
 
-import ./tiny { products_rise }
+import ./tiny { is_tiny, products_rise }
 
 // Stands for a boosted score. Only the order of heights means anything.
 pub type Height = Int where it > Int.min_value()
 
 // Two factors of this bring the product of any two positive floats up to where no digit is lost.
 const lift = (2.0).powi(600)
+const lifted_smallest = 5e-324 * lift
+
+// A product is lifted unless it's above this. It's the second normal float and not the first, so
+// that a product that's a rounding short of it isn't subnormal.
+const faint = F64.smallest_normal() * (1.0 + F64.epsilon())
 
 // A higher height always means a higher exact product, since rounding never swaps two numbers. An
 // overflow doesn't either. Only one score can be above 1, so it can't make two of them tie.
+//
+// Heights are found in every pass, so they keep clear of subnormal floats too (tiny.stet).
 pub fn height(score: F64, boost: F64) -> Height {
   claim never panics
 
-  product = score * boost
-  if product > F64.smallest_normal() { return bits_of(product) }
+  // A run's scores aren't tiny, so only a tiny boost can make the product subnormal.
+  if not (is_tiny(boost) and is_surely_faint(score, boost)) {
+    product = score * boost
+    if product > faint { return bits_of(product) }
+  }
 
   // These all go below the others. A boost that's too large to lift only gets here with a 0.
-  lifted = if score > 0.0 { (score * lift) * (boost * lift) } else { 0.0 }
+  lifted = if score > 0.0 { (score * lift) * lift_boost(boost) } else { 0.0 }
   bits_of(lifted) - Int.max_value()
+}
+
+// Spares a subnormal product, by trying a larger boost whose product is only just normal.
+fn is_surely_faint(score: F64, boost: F64) -> Bool {
+  proved require boost > 0.0
+
+  claim if result { not score * boost > faint }
+
+  if not score > 0.0 { return true }
+  larger = faint / score
+  prove if boost <= larger { boost * score <= larger * score } by {
+    products_rise(boost, larger, score)
+  }
+
+  boost <= larger and score * larger <= faint
+}
+
+// Returns boost * lift. A subnormal float's bits say how many times the smallest float it is.
+inline fn lift_boost(boost: F64) -> F64 {
+  claim if boost > 0.0 { result > 0.0 }
+
+  if boost < F64.smallest_normal() { F64(bits_of(boost)) * lifted_smallest } else { boost * lift }
 }
 
 // Floats that aren't negative are in the same order as their bits, once -0 is taken as 0.
@@ -66,13 +98,13 @@ proof fn heights_rise(lower: F64, higher: F64, boost: F64) {
 
   if 0.0 < lower <= higher and is_boost(boost) {
     products_rise(lower, higher, boost)
-    prove lower * lift > 0.0 and boost * lift > 0.0
+    prove lower * lift > 0.0 and lift_boost(boost) > 0.0
   }
 }
 
 // Where the products fit in a float, heights order them just as multiplying by hand does.
 pub proof fn heights_follow_products(a: F64, a_boost: F64, b: F64, b_boost: F64) {
-  require a * a_boost > F64.smallest_normal(), b * b_boost >= 0.0
+  require a * a_boost > faint, b * b_boost >= 0.0
 
   claim (height(a, a_boost) > height(b, b_boost)) == (a * a_boost > b * b_boost)
   claim (height(a, a_boost) == height(b, b_boost)) == (a * a_boost == b * b_boost)

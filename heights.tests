@@ -79,3 +79,26 @@ test "rounding never makes a lead look sure, and costs it little" (seed: u32) {
     }
   }
 }
+
+test "a tiny boost gives the height that plain multiplying does" (seed: u32) {
+  var rng = random.new(seed)
+  for _ in 0..20 {
+    score = (1.0 + rng.float()).ldexp(-rng.between(-4, 490))
+    edge = nudged(edit rng, F64.smallest_normal() / score)
+    boost = if rng.below(2) == 0 {
+      edge
+    } else {
+      (1.0 + rng.float()).ldexp(-rng.between(500, 1074))
+    }
+
+    // Only a tiny boost is multiplied with care, so swapping the two takes the plain way.
+    expect height(score, boost) == height(boost, score)
+  }
+}
+
+test "products keep their order on each side of the smallest normal float" {
+  (score, other) = (each(1.0, 0.5, (0.5).powi(600)), each(1.0, (0.5).powi(600)))
+  product = F64.smallest_normal() + F64(each(-3..=3)) * smallest
+  expect height(score, product / score) == height(other, product / other)
+  expect height(score, (product + smallest) / score) > height(other, product / other)
+}

@@ -8,17 +8,17 @@
 // a tiny amount from every link in every pass would add up to far less than the last of those.
 const least = 1e-150
 
+pub inline fn is_tiny(x: F64) -> Bool { 0.0 < x < least }
+
 // Returns 0 in place of a tiny number.
 pub inline fn flush(x: F64) -> F64 {
   claim not is_tiny(result)
   claim identical(result, x) or (result == 0.0 and 0.0 <= x < 1e-140)
 
-  if 0.0 < x < least { 0.0 } else { x }
+  if is_tiny(x) { 0.0 } else { x }
 }
 
-// The claims here and in other modules use these definitions.
-
-pub spec fn is_tiny(x: F64) -> Bool { 0.0 < x < least }
+// The claims here and in other modules use this definition.
 
 pub spec fn none_tiny(values: [F64]) -> Bool {
   every value in values { not is_tiny(value) }
