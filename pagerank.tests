@@ -252,3 +252,41 @@ test "scores fall along a chain as they should, down to 1e-100" {
     }
   }
 }
+
+// The seesaw again, but each of its two links is given in 19 parts, whose roundings pile up.
+fn lumpy_seesaw() -> Graph<Text> {
+  var builder = Builder<Text>.new()
+  for (source, target) in [("a", "b"), ("b", "a")] {
+    builder.add_link(source, target, 120.0)
+    for _ in 0..18 { builder.add_link(source, target) }
+  }
+
+  builder.add_link("c", "a")
+  builder.build()
+}
+
+test "a run whose bound sticks just above its tolerance stops, even on the budget's last pass" {
+  settings = Settings { tolerance: 1e-13, max_passes: each(334, 10_000_000) }
+  outcome = lumpy_seesaw().rank(settings)
+  expect outcome is :rounding_limit(_)
+  ranking = outcome.best_effort()
+  expect ranking.passes == 334 and 1e-13 < ranking.error_bound < 1.9e-13
+  expect ranking.scores.values().map(score => score.to_fixed(6))
+    == ["0.486486", "0.463514", "0.050000"]
+}
+
+test "until it has had its 334 passes, such a run ends as any other does" {
+  graph = lumpy_seesaw()
+  expect graph.rank(Settings { tolerance: 1e-13, max_passes: 333 }) is :out_of_passes(_)
+  expect graph.rank(Settings { tolerance: 1.3e-13 }) is :converged(met) and met.passes == 202
+  expect graph.rank(Settings { tolerance: 0.0 }) is :rounding_limit(finest) and finest.passes == 193
+}
+
+test "a list with a true tie stops when such a ranking does" {
+  boosts = keyed([("a", 343.0), ("b", 360.0)])
+  outcome = lumpy_seesaw().shortlist(2, Settings { tolerance: 1e-13 }, boosts: boosts)
+  expect outcome is :rounding_limit(list) and list.passes == 334
+  places =
+    outcome.best_effort().entries.map(entry => "{entry.key} {entry.best_place}-{entry.worst_place}")
+  expect places.sorted() == ["a 1-2", "b 1-2"]
+}
