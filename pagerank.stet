@@ -198,11 +198,12 @@ pub fn Graph.rank(
     match result {
       :converged(found) => found.error_bound <= settings.tolerance
       :out_of_passes(found) => {
-        walk.is_unfinished(settings, found.error_bound) and found.passes == settings.max_passes
+        walk.is_unfinished(settings, found.passes, found.error_bound)
+          and found.passes == settings.max_passes
       }
       :rounding_limit(found) => {
         not found.error_bound <= settings.tolerance
-          and walk.is_at_limit(settings, found.error_bound)
+          and walk.is_at_limit(settings, found.passes, found.error_bound)
       }
     }
   }
@@ -318,11 +319,12 @@ pub fn Graph.shortlist(
       :settled(_) => true
       :converged(shown) => shown.error_bound <= settings.tolerance
       :out_of_passes(shown) => {
-        walk.is_unfinished(settings, shown.error_bound) and shown.passes == settings.max_passes
+        walk.is_unfinished(settings, shown.passes, shown.error_bound)
+          and shown.passes == settings.max_passes
       }
       :rounding_limit(shown) => {
         not shown.error_bound <= settings.tolerance
-          and walk.is_at_limit(settings, shown.error_bound)
+          and walk.is_at_limit(settings, shown.passes, shown.error_bound)
       }
     }
   }

@@ -45,10 +45,17 @@ pub fn run(
     == (contest is some(watched) and watched.is_settled(result.scores, result.error_bound))
   claim if result.ending is not :settled {
     (result.ending is :converged) == (result.error_bound <= settings.tolerance)
-      and (result.ending is :out_of_passes) == is_unfinished(settings, result.error_bound)
+      and (result.ending is :out_of_passes)
+        == is_unfinished(settings, result.passes, result.error_bound)
   }
 
   claim if result.ending is :out_of_passes { result.passes == settings.max_passes }
+
+  // Whatever the tolerance, nobody is told to carry on from a long run that has little to gain.
+  claim if result.ending is :out_of_passes {
+    F64(result.passes) < 50.0 / (1.0 - settings.damping)
+      or not result.error_bound <= 2.0 * error_bound(settings.damping, 0.0)
+  }
 
   claim shuns_outsiders(moves, restart, result.scores)
   claim none_negative(result.scores) and sums.adds_up_to_one(result.scores)
@@ -66,9 +73,9 @@ pub fn run(
 
   // It never goes on from a pass that met the tolerance or reached the rounding limit.
   claim before pass(_, _, _, _, _) {
-    every consume_distance(_, _) returned change {
-      is_unfinished(settings, error_bound(settings.damping, change))
-    }
+    not pass called
+      or (last consume_distance(_, _) returned change
+        and is_unfinished(settings, pass.calls.size, error_bound(settings.damping, change)))
   }
 
   // It asks after every pass whether its contest is settled, and never goes on if it is.
@@ -191,14 +198,16 @@ pub spec fn shuns_outsiders(moves: Transitions, restart: [F64], scores: [F64]) -
   }
 }
 
-// No pass could meet the tolerance, and this bound is within twice the best that one could give.
-pub spec fn is_at_limit(settings: Settings, bound: F64) -> Bool {
+// This bound is within twice the best that a pass could give, and either no pass could meet the
+// tolerance, or the run has had long enough to.
+pub spec fn is_at_limit(settings: Settings, passes: Int, bound: F64) -> Bool {
   limit = error_bound(settings.damping, 0.0)
-  settings.tolerance < limit and bound <= 2.0 * limit
+  bound <= 2.0 * limit
+    and (settings.tolerance < limit or F64(passes) >= 50.0 / (1.0 - settings.damping))
 }
 
-pub spec fn is_unfinished(settings: Settings, bound: F64) -> Bool {
-  not bound <= settings.tolerance and not is_at_limit(settings, bound)
+pub spec fn is_unfinished(settings: Settings, passes: Int, bound: F64) -> Bool {
+  not bound <= settings.tolerance and not is_at_limit(settings, passes, bound)
 }
 
 proof fn nothing_from_nothing(follow: F64, jump: F64, weight: F64) {

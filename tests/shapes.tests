@@ -138,21 +138,49 @@ type RingSize = Int where 1 <= it <= 4
 type Repeats = Int where 20 <= it <= 33
 
 // Equal terms tend to round the same way, so their errors pile up where drawn ones would cancel.
-test "twice the rounding limit is met where a link is repeated many times" (
-  ring: RingSize,
-  repeats: Repeats,
-  first_weight: u8,
-) {
+fn repeated_links(ring: RingSize, repeats: Repeats, first_weight: u8) -> Sample {
   var links: List<(Int, Int, F64)> = [(ring, 0, 1.0)]
   for node in 0..ring {
     links.push((node, (node + 1) % ring, F64(first_weight)))
     links.grow_by(repeats, (node, (node + 1) % ring, 1.0))
   }
 
-  sample = Sample { links, restart: List.filled(ring + 1, 1.0), start: none }
+  Sample { links, restart: List.filled(ring + 1, 1.0), start: none }
+}
+
+test "twice the rounding limit is met where a link is repeated many times" (
+  ring: RingSize,
+  repeats: Repeats,
+  first_weight: u8,
+) {
+  sample = repeated_links(ring, repeats, first_weight)
   for damping in [0.85, 0.99] {
     expect sample.checked_rank(patient(damping, 2.0 * 1.43e-14 / (1.0 - damping))) is :converged(_)
   }
+}
+
+// Draws a damping, and tolerances on each side of the rounding limit, with most just above it.
+fn Sample.check_stopping(self, seed: u32) {
+  var rng = random.new(seed)
+  damping = [0.5, 0.85, 0.99, 0.99 * rng.float()][rng.below(4)]
+  max_passes = (100.0 / (1.0 - damping)).to_int_clamped()
+  for times_limit in [3.0 * rng.float(), 1.0 + rng.float() / 4.0, 1.0 + rng.float() / 100.0] {
+    tolerance = times_limit * 1.42e-14 / (1.0 - damping)
+    expect @checked_rank(Settings { damping, tolerance, max_passes }) is not :out_of_passes(_)
+  }
+}
+
+test "a run stops by itself, whatever its tolerance" (shape: Shape, count: SmallCount, seed: u32) {
+  Sample(shape, count, seed).check_stopping(seed)
+}
+
+test "so does one where a link is repeated many times" (
+  ring: RingSize,
+  repeats: Repeats,
+  first_weight: u8,
+  seed: u32,
+) {
+  repeated_links(ring, repeats, first_weight).check_stopping(seed)
 }
 
 type ShortBudget = Int where 1 <= it <= 30
