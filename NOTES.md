@@ -14,8 +14,9 @@ None.
 6. Input that has no meaning is refused and changes nothing. All other input is ranked.
 7. A pass takes time in proportion to the nodes and links, for a short list of any length too, with
    or without boosts. Where I start from, and how small my weights are, never make it much slower.
-8. Given enough passes in one run, the bound comes within twice the rounding limit, on any graph. So
-   a tolerance below the limit ends `:rounding_limit`, and one of twice the limit or more is met.
+8. Whatever my tolerance, a run with a large enough budget stops by itself, since the bound keeps
+   coming within twice the rounding limit, on any graph. A tolerance below the limit ends
+   `:rounding_limit`, one of twice the limit or more is met, and one between them ends either way.
    A short list that settles stops there instead.
 9. Passes that a run doesn't need make no difference to its result, or to how it says it ended.
 10. However the run ended, each entry's true place, by the candidates' exact scores times their
@@ -33,6 +34,9 @@ None.
 - A score below 1e-150 becomes 0, and so does a link's, a restart's or a starting score's share of
   its total. That's far enough below 1e-100 that larger scores keep their digits, though a sum that
   lay just halfway between two floats but for such a trace may round the other way.
+- The 50 / (1 - damping) passes after which a run may give up on its tolerance are worked out in
+  floats. So they're 501 at a damping of 0.9, whose float is just above nine tenths. They're counted
+  from the start of each run, warm or cold.
 - Earlier scores are only a hint, so they may come from a graph that has since changed. New nodes
   start at 0, and if no positive score is left, the start is cold.
 - A restart weight for a key that isn't in the graph is refused even if it's 0, as the key may be a

@@ -40,8 +40,9 @@ pub type Outcome<K: Key + Copy + Owned> =
   | converged(Ranking<K>)
   // The budget ran out first. To carry on, start from these scores.
   | out_of_passes(Ranking<K>)
-  // The tolerance is below what rounding allows, which is about 1.4e-14 / (1 - damping), and the
-  // bound has come within twice that.
+  // The bound misses the tolerance, but is within twice the least that rounding allows, which is
+  // about 1.4e-14 / (1 - damping). Either the tolerance is below that least, or the run has taken
+  // 50 / (1 - damping) passes or more.
   | rounding_limit(Ranking<K>)
 
 // A candidate on a short list. Its true place among all the candidates, listed or not and counting

@@ -120,13 +120,18 @@ pub fn run(
   }
 }
 
+// After this many times 1 / (1 - damping) passes, under e^-50 of the first error is left. So only
+// rounding can still be holding the bound up.
+const patience = 50.0
+
 fn reason_to_stop(settings: Settings, passes: Int, bound: F64, is_settled: Bool) -> Ending? {
   if is_settled { return :settled }
   if bound <= settings.tolerance { return :converged }
 
-  // Not even a pass that changed nothing would meet the tolerance, and it would gain little.
+  // No pass can bring the bound below this floor, and rounding may hold it at up to twice that.
   floor = error_bound(settings.damping, 0.0)
-  if settings.tolerance < floor and bound <= 2.0 * floor { return :rounding_limit }
+  is_overdue = F64(passes) >= patience / (1.0 - settings.damping)
+  if bound <= 2.0 * floor and (settings.tolerance < floor or is_overdue) { return :rounding_limit }
 
   // This comes last, since it tells the caller that more passes may help.
   if passes >= settings.max_passes { return :out_of_passes }
