@@ -13,9 +13,10 @@ pub inline fn is_tiny(x: F64) -> Bool { 0.0 < x < least }
 // Returns 0 in place of a tiny number.
 pub inline fn flush(x: F64) -> F64 {
   claim not is_tiny(result)
-  claim identical(result, x) or (result == 0.0 and 0.0 <= x < 1e-140)
+  claim identical(result, x) or (result == 0.0 and x.abs() < 1e-140)
 
-  if is_tiny(x) { 0.0 } else { x }
+  // One comparison needs no branch. Two would, and scattered zeros make that one hard to predict.
+  if x.abs() < least { 0.0 } else { x }
 }
 
 // The claims here and in other modules use this definition.
