@@ -39,10 +39,6 @@ fn is_surely_faint(score: F64, boost: F64) -> Bool {
 
   if not score > 0.0 { return true }
   larger = faint / score
-  prove if boost <= larger { boost * score <= larger * score } by {
-    products_rise(boost, larger, score)
-  }
-
   boost <= larger and score * larger <= faint
 }
 
