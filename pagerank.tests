@@ -1,26 +1,10 @@
-fn graph_of(links: [(Str, Str, F64)]) -> Graph<Text> {
-  var builder = Builder<Text>.new()
-  for (source, target, weight) in links { builder.add_link(source, target, weight) }
-  builder.build()
-}
-
-fn converged(take outcome: Outcome<Text>) -> Ranking<Text> {
-  :converged(ranking) = take outcome else panic("it should have converged")
-  ranking
-}
-
-// Whether these are the scores, in this order, to within the ranking's own bound.
-fn Ranking.is_near(self, expected: [F64]) -> Bool {
-  var distance = 0.0
-  for at, score in @scores.values() { distance += (score - expected[at]).abs() }
-  @scores.size == expected.size and distance <= @error_bound
-}
+import ./tests/helpers { converged, graph_of, has_scores, keyed, listed, seesaw }
 
 test "links are followed in proportion to their weights" {
   graph = graph_of([("a", "b", 3.0), ("a", "c", 1.0), ("b", "a", 1.0), ("c", "a", 9.0)])
   ranking = converged(graph.rank(Settings { damping: 0.5 }))
   expect ranking.scores.keys() == ["a", "b", "c"] and ranking.error_bound <= 1e-9
-  expect ranking.is_near([4.0 / 9.0, 3.0 / 9.0, 2.0 / 9.0])
+  expect has_scores(ranking, [4.0 / 9.0, 3.0 / 9.0, 2.0 / 9.0])
 }
 
 test "a node with no links is ranked, and adding a node twice changes nothing" {
@@ -30,7 +14,8 @@ test "a node with no links is ranked, and adding a node twice changes nothing" {
   builder.add_node("a")
   graph = builder.build()
   expect graph.node_count() == 3 and graph.has("alone") and not graph.has("other")
-  expect converged(graph.rank(Settings { damping: 0.5 })).is_near([2.0 / 7.0, 3.0 / 7.0, 2.0 / 7.0])
+  ranking = converged(graph.rank(Settings { damping: 0.5 }))
+  expect has_scores(ranking, [2.0 / 7.0, 3.0 / 7.0, 2.0 / 7.0])
 }
 
 test "a single node gets the whole score" {
@@ -45,7 +30,7 @@ test "with no damping, links don't matter" {
 }
 
 test "higher damping needs more passes" {
-  graph = graph_of([("a", "b", 1.0), ("b", "a", 1.0), ("c", "a", 1.0)])
+  graph = seesaw()
   passes = [0.5, 0.85, 0.99].map(damping => converged(graph.rank(Settings { damping })).passes)
   expect passes[0] < passes[1] < passes[2]
 }
@@ -54,7 +39,7 @@ test "a result says when the budget ran out, and its bound still holds" {
   outcome = graph_of([("a", "b", 1.0)]).rank(Settings { damping: 0.5, max_passes: 2 })
   expect outcome is :out_of_passes(_)
   ranking = outcome.best_effort()
-  expect ranking.passes == 2 and ranking.error_bound > 1e-9 and ranking.is_near([0.4, 0.6])
+  expect ranking.passes == 2 and ranking.error_bound > 1e-9 and has_scores(ranking, [0.4, 0.6])
 }
 
 test "a link with a bad weight adds nothing" {
@@ -78,12 +63,10 @@ test "settings that have no meaning are refused" {
   }
 }
 
-fn keyed(pairs: [(Str, F64)]) -> Map<Text, F64> { Map.of(pairs, ((key, x)) => (copy key, x)) }
-
 test "restarts and dead ends both lead to the chosen nodes" {
   graph = graph_of([("a", "b", 1.0), ("c", "a", 1.0)])
   ranking = converged(graph.rank(Settings { damping: 0.5 }, restart: keyed([("a", 5.0)])))
-  expect ranking.is_near([2.0 / 3.0, 1.0 / 3.0, 0.0])
+  expect has_scores(ranking, [2.0 / 3.0, 1.0 / 3.0, 0.0])
 
   // No walker ever reaches c.
   expect ranking.scores["c"] == 0.0
@@ -105,16 +88,14 @@ test "restart weights that have no meaning are refused" {
   expect graph.rank(restart: keyed([])) fails :nowhere_to_restart
 }
 
-const seesaw: [(Str, Str, F64)] = [("a", "b", 1.0), ("b", "a", 1.0), ("c", "a", 1.0)]
-
 test "starting from the answer takes one pass" {
-  graph = graph_of(seesaw)
+  graph = seesaw()
   earlier = converged(graph.rank())
   expect earlier.passes > 100 and converged(graph.rank(start: earlier.scores)).passes == 1
 }
 
 test "a run that was out of passes can be carried on" {
-  graph = graph_of(seesaw)
+  graph = seesaw()
   earlier = graph.rank(Settings { max_passes: 50 }).best_effort()
   later = converged(graph.rank(start: earlier.scores))
   expect earlier.passes + later.passes == converged(graph.rank()).passes
@@ -123,11 +104,11 @@ test "a run that was out of passes can be carried on" {
 test "scores from before the graph changed lead to the new answer" {
   earlier = converged(graph_of([("a", "gone", 1.0), ("gone", "a", 1.0)]).rank())
   later = graph_of([("a", "new", 1.0)]).rank(Settings { damping: 0.5 }, start: earlier.scores)
-  expect later is :converged(ranking) and ranking.is_near([0.4, 0.6])
+  expect later is :converged(ranking) and has_scores(ranking, [0.4, 0.6])
 }
 
 test "a start with nothing to go on is a cold one" {
-  graph = graph_of(seesaw)
+  graph = seesaw()
   for start in [keyed([]), keyed([("a", 0.0)]), keyed([("gone", 1.0)])] {
     expect graph.rank(start: start) == graph.rank()
   }
@@ -135,18 +116,18 @@ test "a start with nothing to go on is a cold one" {
 
 test "a score that has no meaning is refused as a start" {
   start = keyed([("a", each(-1.0, F64.nan(), F64.infinity()))])
-  expect graph_of(seesaw).rank(start: start) fails :bad_start_score("a")
+  expect seesaw().rank(start: start) fails :bad_start_score("a")
 }
 
 test "a tolerance that rounding rules out doesn't use up the budget" {
-  outcome = graph_of(seesaw).rank(Settings { tolerance: each(0.0, 9e-14) })
+  outcome = seesaw().rank(Settings { tolerance: each(0.0, 9e-14) })
   expect outcome is :rounding_limit(ranking)
     and ranking.passes < 250
     and ranking.error_bound < 2e-13
 }
 
 test "a caller who carries on one pass at a time is told when to stop" {
-  graph = graph_of(seesaw)
+  graph = seesaw()
   settings = Settings { tolerance: 0.0, max_passes: 1 }
   var outcome = graph.rank(settings)
   for _ in 0..250 {
@@ -158,25 +139,25 @@ test "a caller who carries on one pass at a time is told when to stop" {
 }
 
 test "a tolerance that rounding just allows is met" {
-  expect graph_of(seesaw).rank(Settings { tolerance: 1e-13 }) is :converged(_)
+  expect seesaw().rank(Settings { tolerance: 1e-13 }) is :converged(_)
 }
 
 // At these dampings, rounding keeps the seesaw swinging for ever, unless the run steadies it.
 test "a seesaw comes to rest at the rounding limit" {
   settings = Settings { damping: each(0.99, 0.999), tolerance: 0.0, max_passes: 5_000_000 }
-  expect graph_of(seesaw).rank(settings) is :rounding_limit(ranking)
+  expect seesaw().rank(settings) is :rounding_limit(ranking)
     and F64(ranking.passes) < 35.0 / (1.0 - settings.damping)
     and ranking.error_bound < 2.0 * 1.43e-14 / (1.0 - settings.damping)
 }
 
 test "a seesaw meets the default tolerance at a damping of 0.9999" {
-  ranking = converged(graph_of(seesaw).rank(Settings { damping: 0.9999, max_passes: 5_000_000 }))
+  ranking = converged(seesaw().rank(Settings { damping: 0.9999, max_passes: 5_000_000 }))
   expect ranking.passes < 350_000
 
   // c only gets its restarts, and a = c + d (b + c), where b = c + d a.
   (d, c) = (0.9999, (1.0 - 0.9999) / 3.0)
   a = (1.0 + 2.0 * d) / (3.0 * (1.0 + d))
-  expect ranking.is_near([a, c + d * a, c])
+  expect has_scores(ranking, [a, c + d * a, c])
 }
 
 test "the top scores come highest first, and ties keep their order" {
@@ -286,7 +267,5 @@ test "a list with a true tie stops when such a ranking does" {
   boosts = keyed([("a", 343.0), ("b", 360.0)])
   outcome = lumpy_seesaw().shortlist(2, Settings { tolerance: 1e-13 }, boosts: boosts)
   expect outcome is :rounding_limit(list) and list.passes == 334
-  places =
-    outcome.best_effort().entries.map(entry => "{entry.key} {entry.best_place}-{entry.worst_place}")
-  expect places.sorted() == ["a 1-2", "b 1-2"]
+  expect ["a 1-2, b 1-2", "b 1-2, a 1-2"].has(listed(outcome))
 }

@@ -4,6 +4,7 @@ import math
 import pagerank { Builder, Graph, Outcome, Settings }
 import random
 import ./exact
+import ./helpers { numbered }
 import ./plain_list
 
 const node_count = 4
@@ -99,17 +100,15 @@ type Weights = [Weight; node_count]
 
 fn values(weights: Weights) -> List<F64> { weights.map(weight => weight.value) }
 
-fn keyed(weights: Weights) -> Map<Int, F64> {
-  Map.of_pairs(List.filled_by(node_count, node => (Int(node), weights[node].value)))
-}
+fn by_node(weights: Weights) -> Map<Int, F64> { numbered(values(weights)) }
 
 test "personalised scores are within their bound" (case: Case, restart: Weights) {
   if restart.all(weight => weight == :zero) {
-    expect case.graph().rank(case.settings(), keyed(restart)) fails :nowhere_to_restart
+    expect case.graph().rank(case.settings(), by_node(restart)) fails :nowhere_to_restart
     return
   }
 
-  case.check(case.graph().rank(case.settings(), keyed(restart)), values(restart))
+  case.check(case.graph().rank(case.settings(), by_node(restart)), values(restart))
 }
 
 test "a warm start is within its bound of the same answer" (
@@ -117,9 +116,12 @@ test "a warm start is within its bound of the same answer" (
   restart: Weights,
   start: Weights,
 ) {
-  case.check(case.graph().rank(case.settings(), start: keyed(start)), [1.0; node_count])
+  case.check(case.graph().rank(case.settings(), start: by_node(start)), [1.0; node_count])
   if restart.any(weight => weight != :zero) {
-    case.check(case.graph().rank(case.settings(), keyed(restart), keyed(start)), values(restart))
+    case.check(
+      case.graph().rank(case.settings(), by_node(restart), by_node(start)),
+      values(restart),
+    )
   }
 }
 
@@ -133,7 +135,8 @@ test "the bound is tight where the error only fades by the damping" (passes: Bud
   }
 
   restart: Weights = [:one, :zero, :zero, :zero]
-  outcome = case.graph().rank(case.settings(), keyed(restart), keyed([:zero, :one, :zero, :zero]))
+  outcome =
+    case.graph().rank(case.settings(), by_node(restart), by_node([:zero, :one, :zero, :zero]))
   case.check(outcome, values(restart))
   expect outcome.best_effort().error_bound.is_near(2.0 * (0.99).powi(passes), 1e-11)
 }
@@ -182,12 +185,11 @@ test "a short list is the plain one, and its entries' true places are as it says
 }
 
 test "so is a boosted one" (case: Case, request: Request, boosts: [Boost; node_count + 1]) {
-  pairs = List.filled_by(boosts.size, key => (Int(key), boosts[key].value))
-  check_list(case, request, Map.of_pairs(pairs))
+  check_list(case, request, numbered(boosts.map(boost => boost.value)))
 }
 
 fn check_list(case: Case, request: Request, boosts: read Map<Int, F64>?) {
-  (restart, start) = (request.restart.map(keyed), request.start.map(keyed))
+  (restart, start) = (request.restart.map(by_node), request.start.map(by_node))
   leave_out: List<Int> = if request.leave_out is some(key) { [key] } else { [] }
   among = request.among.map(keys => keys.map(key => Int(key)))
   (graph, settings) = (case.graph(), case.settings())

@@ -4,6 +4,7 @@ import math
 import pagerank { Builder, Graph, Outcome, Settings }
 import random
 import ./exact
+import ./helpers { numbered }
 import ./plain_list
 
 type Shape = sparse | hubs | mostly_dead_ends | two_sides | ring_with_tails | chain
@@ -46,10 +47,6 @@ fn weights(edit rng: random.Rng, count: Size) -> List<F64> {
   drawn
 }
 
-fn keyed(values: [F64]) -> Map<Int, F64> {
-  Map.of_pairs(List.filled_by(values.size, node => (Int(node), values[node])))
-}
-
 fn Sample.graph(self) -> Graph<Int> {
   var builder = Builder<Int>.new()
   for node in 0..@restart.size { builder.add_node(node) }
@@ -59,8 +56,8 @@ fn Sample.graph(self) -> Graph<Int> {
 
 // Ranks the sample, and expects its scores to be all that a result promises.
 fn Sample.checked_rank(self, settings: Settings) -> Outcome<Int> {
-  start = @start.map(earlier => keyed(earlier))
-  outcome = @graph().rank(settings, keyed(@restart), start)
+  start = @start.map(numbered)
+  outcome = @graph().rank(settings, numbered(@restart), start)
 
   ranking = outcome.best_effort()
   scores = ranking.scores.values()
@@ -200,7 +197,7 @@ test "a short list is the plain one, with boosts and without" (
     .filled_by(count, node => Int(node))
     .filter(node => reached[node] and not leave_out.has(node))
 
-  (graph, restart, start) = (sample.graph(), keyed(sample.restart), sample.start.map(keyed))
+  (graph, restart, start) = (sample.graph(), numbered(sample.restart), sample.start.map(numbered))
   settings = Settings { damping, max_passes: budget }
   drawn = List.filled_by(1 + rng.below(count), _ => (Int(rng.below(count)), boost(edit rng)))
   for boosts in [Map<Int, F64>(), Map.of_pairs(drawn)] {

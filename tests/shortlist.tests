@@ -1,65 +1,37 @@
 // Short lists, on graphs that are small enough to follow by hand.
 
-import pagerank { BadBoost, BadLength, Builder, Graph, Settings, ShortlistOutcome }
-
-fn graph_of(links: [(Str, Str, F64)]) -> Graph<Text> {
-  var builder = Builder<Text>.new()
-  for (source, target, weight) in links { builder.add_link(source, target, weight) }
-  builder.build()
-}
-
-fn shop() -> Graph<Text> {
-  graph_of([
-    ("tent", "stove", 30.0),
-    ("tent", "lamp", 10.0),
-    ("stove", "fuel", 45.0),
-    ("stove", "kettle", 15.0),
-    ("kettle", "mug", 20.0),
-    ("kettle", "tea", 25.0),
-    ("tea", "mug", 12.0),
-    ("mug", "tea", 8.0),
-    ("lamp", "fuel", 5.0),
-  ])
-}
-
-fn only(key: Str) -> Map<Text, F64> { Map<Text, F64>.of_pairs([(key, 1.0)]) }
-
-fn budget(max_passes: Int) -> Settings { Settings { max_passes } }
-
-fn entries(outcome: ShortlistOutcome<Text>) -> Text {
-  outcome.best_effort().entries
-    .map(entry => "{entry.key} {entry.score.to_fixed(4)} {entry.best_place}-{entry.worst_place}")
-    .join(", ")
-}
+import pagerank { BadBoost, BadLength, Graph, Settings, ShortlistOutcome }
+import ./helpers { budget, graph_of, keyed, listed, only, shop }
 
 test "a list stops when it's settled, even on the budget's last pass" {
   outcome = shop().shortlist(3, budget(each(10_000, 39)), only("tent"), leave_out: ["tent"])
-  expect entries(outcome) == "stove 0.1908 1-1, fuel 0.1757 2-2, tea 0.1159 3-3"
+  expect listed(outcome, decimals: 4) == "stove 0.1908 1-1, fuel 0.1757 2-2, tea 0.1159 3-3"
   expect outcome is :settled(list) and list.passes == 39
   expect shop().rank(restart: only("tent")).best_effort().passes == 116
 }
 
 test "a close pair takes a while to settle" {
   outcome = shop().shortlist(2)
-  expect entries(outcome) == "tea 0.3598 1-1, mug 0.3573 2-2"
+  expect listed(outcome, decimals: 4) == "tea 0.3598 1-1, mug 0.3573 2-2"
   expect outcome is :settled(list) and list.passes == 27
 }
 
 test "a list that's cut short says which places are doubtful, even beyond its end" {
   (two, one) = (shop().shortlist(2, budget(10)), shop().shortlist(1, budget(10)))
-  expect entries(two) == "mug 0.3571 1-2, tea 0.3568 1-2"
+  expect listed(two, decimals: 4) == "mug 0.3571 1-2, tea 0.3568 1-2"
   expect two is :out_of_passes(list) and list.error_bound.to_fixed(4) == "0.0449"
-  expect entries(one) == "mug 0.3571 1-2" and one is :out_of_passes(_)
+  expect listed(one, decimals: 4) == "mug 0.3571 1-2" and one is :out_of_passes(_)
 }
 
 test "a trace from a warm start doesn't make a candidate" {
   (restart, start) = (only("kettle"), shop().rank().best_effort().scores)
   outcome = shop().shortlist(5, Settings {}, restart, start, leave_out: ["kettle"])
-  expect entries(outcome) == "tea 0.4292 1-1, mug 0.4208 2-2"
+  expect listed(outcome, decimals: 4) == "tea 0.4292 1-1, mug 0.4208 2-2"
   expect outcome is :settled(list) and list.passes == 18
 
   hurried = shop().shortlist(5, budget(1), restart, start, leave_out: ["kettle"])
-  expect entries(hurried) == "tea 0.3255 1-2, mug 0.3232 1-2" and hurried is :out_of_passes(_)
+  expect listed(hurried, decimals: 4) == "tea 0.3255 1-2, mug 0.3232 1-2"
+    and hurried is :out_of_passes(_)
   traces = shop().rank(budget(1), restart, start).best_effort().scores
   expect traces["stove"] > 0.0 and traces["lamp"] > 0.0 and traces["fuel"] > 0.0
 }
@@ -71,16 +43,18 @@ fn fork() -> Graph<Text> {
 test "a list with a true tie ends as the ranking does" {
   expected = "a 0.5405 1-1, c 0.1838 2-3, b 0.1838 2-3, d 0.0919 4-4"
   outcome = fork().shortlist(4, restart: only("a"))
-  expect entries(outcome) == expected and outcome is :converged(list) and list.passes == 143
+  expect listed(outcome, decimals: 4) == expected
+    and outcome is :converged(list)
+    and list.passes == 143
   expect fork().rank(restart: only("a")) is :converged(ranking) and ranking.passes == 143
 
   finest = fork().shortlist(4, Settings { tolerance: 0.0 }, only("a"))
-  expect entries(finest) == expected and finest is :rounding_limit(_)
+  expect listed(finest, decimals: 4) == expected and finest is :rounding_limit(_)
 }
 
 test "a tie with a node that's left out doesn't matter" {
   outcome = fork().shortlist(4, restart: only("a"), leave_out: ["c"])
-  expect entries(outcome) == "a 0.5440 1-1, b 0.1824 2-2, d 0.0912 3-3"
+  expect listed(outcome, decimals: 4) == "a 0.5440 1-1, b 0.1824 2-2, d 0.0912 3-3"
   expect outcome is :settled(list) and list.passes == 30
 }
 
@@ -90,7 +64,7 @@ test "leaving out wins over choosing among, and unknown keys are ignored" {
       "lamp", "kettle", "fuel", "canoe",
     ])
 
-  expect entries(outcome) == "lamp 0.0639 1-1, kettle 0.0405 2-2"
+  expect listed(outcome, decimals: 4) == "lamp 0.0639 1-1, kettle 0.0405 2-2"
   expect outcome is :settled(list) and list.passes == 28
 }
 
@@ -100,20 +74,22 @@ fn chain() -> Graph<Text> {
 
 test "a node that a walker can reach is a candidate before any score gets there" {
   outcome = chain().shortlist(9, budget(1), only("a"))
-  expect entries(outcome) == "b 0.8500 1-4, a 0.1500 1-4, c 0.0000 1-4, d 0.0000 1-4"
+  expect listed(outcome, decimals: 4) == "b 0.8500 1-4, a 0.1500 1-4, c 0.0000 1-4, d 0.0000 1-4"
   expect outcome is :out_of_passes(_)
 }
 
 test "with no damping, a walker only reaches where it restarts" {
   outcome = chain().shortlist(9, Settings { damping: each(0.0, -0.0) }, only("a"))
-  expect entries(outcome) == "a 1.0000 1-1" and outcome is :settled(list) and list.passes == 1
+  expect listed(outcome, decimals: 4) == "a 1.0000 1-1"
+    and outcome is :settled(list)
+    and list.passes == 1
 }
 
 test "a share that's too small for a float still makes a candidate" {
   graph =
     graph_of([("a", "a", F64.max_value()), ("a", "b", 5e-324), ("c", "d", 1.0), ("e", "a", 1.0)])
-  restart = Map<Text, F64>.of_pairs([("a", F64.max_value()), ("c", 5e-324), ("e", 0.0)])
-  expect entries(graph.shortlist(9, restart: restart))
+  restart = keyed([("a", F64.max_value()), ("c", 5e-324), ("e", 0.0)])
+  expect listed(graph.shortlist(9, restart: restart), decimals: 4)
     == "a 1.0000 1-1, b 0.0000 2-4, c 0.0000 2-4, d 0.0000 2-4"
 }
 
@@ -130,8 +106,7 @@ test "a negative length is refused" {
 
 test "what a ranking refuses is refused in the same way, whatever the length" {
   length = each(0, 3, -1)
-  (negative, zero) =
-    (Map<Text, F64>.of_pairs([("tea", -1.0)]), Map<Text, F64>.of_pairs([("tea", 0.0)]))
+  (negative, zero) = (keyed([("tea", -1.0)]), keyed([("tea", 0.0)]))
   expect shop().shortlist(length, restart: only("canoe")) fails :unknown_restart_node("canoe")
   expect shop().shortlist(length, restart: negative) fails :bad_restart_weight("tea")
   expect shop().shortlist(length, restart: zero) fails :nowhere_to_restart
@@ -142,95 +117,86 @@ test "what a ranking refuses is refused in the same way, whatever the length" {
   expect graph_of([]).shortlist(length) fails :no_nodes
 }
 
-fn boosting(take pairs: List<(Text, F64)>) -> Map<Text, F64> { Map<Text, F64>.of_pairs(pairs) }
-
-fn places(outcome: ShortlistOutcome<Text>) -> Text {
-  outcome.best_effort().entries
-    .map(entry => "{entry.key} {entry.best_place}-{entry.worst_place}")
-    .join(", ")
-}
-
 fn after_tent(boosts: read Map<Text, F64>?) -> ShortlistOutcome<Text> {
   shop().shortlist(3, restart: only("tent"), leave_out: ["tent"], boosts: boosts)
 }
 
 test "a boost below 1 can take a key off the list" {
-  outcome = after_tent(boosting([("stove", 0.5)]))
-  expect places(outcome) == "fuel 1-1, tea 2-2, mug 3-3" and outcome is :settled(_)
+  outcome = after_tent(keyed([("stove", 0.5)]))
+  expect listed(outcome) == "fuel 1-1, tea 2-2, mug 3-3" and outcome is :settled(_)
 }
 
 test "a boost can bring a key onto the list, where it shows its plain score" {
-  outcome = after_tent(boosting([("lamp", 2.0)]))
-  expect places(outcome) == "stove 1-1, fuel 2-2, lamp 3-3"
+  outcome = after_tent(keyed([("lamp", 2.0)]))
+  expect listed(outcome) == "stove 1-1, fuel 2-2, lamp 3-3"
   expect outcome is :settled(list) and list.entries[2].score.to_fixed(2) == "0.06"
 }
 
 test "boosts of 1, and those for keys that aren't candidates, make no difference" {
-  outcome = after_tent(boosting([("stove", 1.0), ("tent", 0.5), ("canoe", 4.0)]))
-  expect entries(outcome) == "stove 0.1908 1-1, fuel 0.1757 2-2, tea 0.1159 3-3"
+  outcome = after_tent(keyed([("stove", 1.0), ("tent", 0.5), ("canoe", 4.0)]))
+  expect listed(outcome, decimals: 4) == "stove 0.1908 1-1, fuel 0.1757 2-2, tea 0.1159 3-3"
   expect outcome is :settled(list) and list.passes == 39
-  expect outcome == after_tent(none) and outcome == after_tent(boosting([]))
-  expect after_tent(boosting([("lamp", 2.0), ("tent", 1e300)]))
-    == after_tent(boosting([("lamp", 2.0)]))
+  expect outcome == after_tent(none) and outcome == after_tent(keyed([]))
+  expect after_tent(keyed([("lamp", 2.0), ("tent", 1e300)])) == after_tent(keyed([("lamp", 2.0)]))
 }
 
 test "a boost doesn't make a candidate" {
-  boosts = boosting([("tea", 0.9), ("stove", 5.0)])
+  boosts = keyed([("tea", 0.9), ("stove", 5.0)])
   outcome = shop().shortlist(5, restart: only("kettle"), leave_out: ["kettle"], boosts: boosts)
-  expect places(outcome) == "mug 1-1, tea 2-2" and outcome is :settled(_)
+  expect listed(outcome) == "mug 1-1, tea 2-2" and outcome is :settled(_)
 }
 
 test "a boost can make a true tie" {
   graph = graph_of([("a", "c", 2.0), ("a", "b", 1.0)])
-  outcome = graph.shortlist(3, restart: only("a"), boosts: boosting([("c", 0.5)]))
-  expect entries(outcome) == "a 0.5405 1-1, c 0.3063 2-3, b 0.1532 2-3"
+  outcome = graph.shortlist(3, restart: only("a"), boosts: keyed([("c", 0.5)]))
+  expect listed(outcome, decimals: 4) == "a 0.5405 1-1, c 0.3063 2-3, b 0.1532 2-3"
   expect outcome is :converged(list) and list.passes == 143
   expect graph.rank(restart: only("a")) is :converged(ranking) and ranking.passes == 143
 }
 
 test "a boosted list that's cut short states the ranking's bound" {
-  outcome = shop().shortlist(2, budget(10), boosts: boosting([("mug", 0.99)]))
-  expect entries(outcome) == "tea 0.3568 1-2, mug 0.3571 1-2"
+  outcome = shop().shortlist(2, budget(10), boosts: keyed([("mug", 0.99)]))
+  expect listed(outcome, decimals: 4) == "tea 0.3568 1-2, mug 0.3571 1-2"
   expect outcome is :out_of_passes(list) and list.error_bound.to_fixed(4) == "0.0449"
 }
 
 test "the largest and smallest boosts don't blur the other places" {
-  boosts =
-    boosting([("lamp", F64.max_value()), ("stove", 5e-324), ("fuel", 5e-324), ("tea", 5e-324)])
+  boosts = keyed([("lamp", F64.max_value()), ("stove", 5e-324), ("fuel", 5e-324), ("tea", 5e-324)])
   outcome = shop().shortlist(7, boosts: boosts)
-  expect places(outcome) == "lamp 1-1, mug 2-2, kettle 3-3, tent 4-4, tea 5-5, fuel 6-6, stove 7-7"
+  expect listed(outcome) == "lamp 1-1, mug 2-2, kettle 3-3, tent 4-4, tea 5-5, fuel 6-6, stove 7-7"
   expect outcome is :settled(_)
 }
 
 test "a boosted node that no score has reached yet could still come first" {
   graph = graph_of([("a", "b", 1.0), ("b", "c", 1.0), ("c", "d", 1.0)])
-  (settings, boosts) = (Settings { damping: 0.01 }, boosting([("d", 1e9)]))
+  (settings, boosts) = (Settings { damping: 0.01 }, keyed([("d", 1e9)]))
   hurried = graph.shortlist(1, Settings { ..settings, max_passes: 2 }, only("a"), boosts: boosts)
-  expect places(hurried) == "a 1-2"
-  expect places(graph.shortlist(1, settings, only("a"), boosts: boosts)) == "d 1-1"
+  expect listed(hurried) == "a 1-2"
+  expect listed(graph.shortlist(1, settings, only("a"), boosts: boosts)) == "d 1-1"
 }
 
 test "a boost that isn't finite and above 0 is refused, with its key" {
   bad = each(0.0, -0.0, -1.0, F64.infinity(), -F64.infinity(), F64.nan())
   (culprit, length) = (each("lamp", "canoe"), each(3, 0))
-  boosts = boosting([("tea", 2.0), (culprit, bad), ("mug", 0.0)])
+  boosts = keyed([("tea", 2.0), (culprit, bad), ("mug", 0.0)])
   expect shop().shortlist(length, boosts: boosts) fails BadBoost { key: culprit }
   expect "{BadBoost { key: 1 }}" == "a boost has to be finite, and above 0"
 }
 
 test "a call that would be refused anyway isn't refused for its boosts" {
-  boosts = boosting([("lamp", 0.0)])
+  boosts = keyed([("lamp", 0.0)])
   expect shop().shortlist(-1, boosts: boosts) fails BadLength {}
   expect shop().shortlist(3, budget(0), boosts: boosts) fails :bad_max_passes
   expect shop().shortlist(3, restart: only("canoe"), boosts: boosts) fails :unknown_restart_node(
     "canoe"
   )
-  expect shop()
-    .shortlist(3, start: boosting([("tea", -1.0)]), boosts: boosts) fails :bad_start_score("tea")
+  expect shop().shortlist(3, start: keyed([("tea", -1.0)]), boosts: boosts) fails :bad_start_score(
+    "tea"
+  )
 }
 
 test "a node whose score is too small to keep still has its place" {
   outcome = graph_of([("a", "b", 1.0), ("a", "c", 1e-310)]).shortlist(5, restart: only("a"))
-  expect places(outcome) == "a 1-1, b 2-2, c 3-3"
+  expect listed(outcome) == "a 1-1, b 2-2, c 3-3"
   expect outcome is :settled(list) and list.passes == 30
 }
