@@ -21,7 +21,7 @@ test "a score that rounding put above 1 can take the largest boost" {
   expect Span(1.0 + F64.epsilon(), F64.max_value(), 1e-9).is_above(Span(0.0, F64.max_value(), 1e-9))
 }
 
-test "a gap has to be more than the bound times the larger boost" {
+test "a span is only above another if it leads by more than the bound times the larger boost" {
   // The boosted scores are 1 and 1/2 in both pairs, and the larger boost is 4.
   for (first, second) in [((0.25, 4.0), (0.5, 1.0)), ((0.5, 2.0), (0.125, 4.0))] {
     expect Span(first.0, first.1, 0.1249).is_above(Span(second.0, second.1, 0.1249))

@@ -4,7 +4,7 @@ fn everyone(scores: [F64], length: Int) -> Contest { Contest(scores.map(_ => tru
 
 fn placed(node: u32, best: Int, worst: Int) -> Placing { Placing { node, best, worst } }
 
-test "a gap has to be more than the bound" {
+test "to be clearly ahead, a plain score has to lead by more than the bound" {
   scores = [0.25, 0.5, 0.125]
   expect everyone(scores, 2).placings(scores, 0.125) == [placed(1, 1, 1), placed(0, 2, 3)]
   expect everyone(scores, 1).is_settled(scores, 0.125)
@@ -32,7 +32,7 @@ type NodeCount = Int where 1 <= it <= 1000
 type Length = Int where 0 <= it <= 12
 
 // With this many nodes, a short list comes by way of a sample, and a long one doesn't.
-test "the list and its places are what counting gives" (
+test "a plain list and its places are what comparing every pair gives" (
   count: NodeCount,
   length: Length,
   seed: u32,
@@ -81,7 +81,7 @@ test "boosts that lift no candidate don't change how a gap is rounded" {
 }
 
 // The products are exact, and no gap is just equal to a bound times a boost.
-test "a boosted list and its places are what counting gives" (
+test "a boosted list and its places are what comparing every pair gives" (
   count: NodeCount,
   length: Length,
   seed: u32,
@@ -121,7 +121,7 @@ fn ask_boosted(answer: Answer, length: Int, size: Size, times: Size) -> Int {
   List.filled(times, bound).count(same => contest.is_settled(scores, same))
 }
 
-test "a boosted list that's counted as settled is, and the other isn't" {
+test "the boosted lists whose asking is counted are settled or in doubt, as they're meant to be" {
   (length, size) = (each(10, 1_000_000), each(32_000, 512_000))
   expect ask_boosted(:settled, length, size, 1) == 1
     and ask_boosted(:in_doubt, length, size, 1) == 0

@@ -12,7 +12,7 @@ fn falling(drawn: [(Small, Small, Small)]) -> List<Span> {
   drawn.map(((down, at, up)) => span(at - down / 2, at, at + up / 2)).sorted_by(it => -it.height)
 }
 
-test "the counts are what comparing every pair gives" (
+test "a sweep counts the spans above and below as comparing every pair does" (
   listed: List<(Small, Small, Small)>,
   others: List<(Small, Small, Small)>,
 ) {

@@ -111,7 +111,7 @@ test "personalised scores are within their bound" (case: Case, restart: Weights)
   case.check(case.graph().rank(case.settings(), by_node(restart)), values(restart))
 }
 
-test "a warm start is within its bound of the same answer" (
+test "a warm start is within its bound of the answer that a cold one approaches" (
   case: Case,
   restart: Weights,
   start: Weights,
@@ -177,14 +177,18 @@ data Request {
   among: List<AnyKey>?,
 }
 
-test "a short list is the plain one, and its entries' true places are as it says" (
+test "a short list matches the slow model, and its entries' true places are as it says" (
   case: Case,
   request: Request,
 ) {
   check_list(case, request, none)
 }
 
-test "so is a boosted one" (case: Case, request: Request, boosts: [Boost; node_count + 1]) {
+test "a boosted list matches the slow model, and its entries' true places are as it says" (
+  case: Case,
+  request: Request,
+  boosts: [Boost; node_count + 1],
+) {
   check_list(case, request, numbered(boosts.map(boost => boost.value)))
 }
 

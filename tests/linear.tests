@@ -51,18 +51,18 @@ fn build_and_boost(shape: Shape, length: Int, size: Size, max_passes: Int) -> In
   build_and_list(shape, length, size, max_passes, boosts)
 }
 
-test "the runs that are counted take all their passes" {
+test "the rankings whose work is counted take all their passes" {
   expect build_and_rank(each(Shape.all), each(0.85, 0.9999999999999999), 1000, 5) == 5
 }
 
-test "so do the short lists" {
+test "the short lists whose work is counted take all their passes" {
   expect build_and_list(each(Shape.all), each(10, 1_000_000), each(1000, 8000), 5) == 5
 }
 
-test "and the boosted ones" {
+test "the boosted lists whose work is counted take all their passes" {
   expect build_and_boost(each(Shape.all), each(10, 1_000_000), each(1000, 8000), 5) == 5
 }
 
-test "one of them stalls, and is steadied within those passes" {
+test "the hub whose work is counted stalls, and is steadied within five passes" {
   expect build_and_rank(:hub, 0.9999999999999999, 1000, 100) == 5
 }

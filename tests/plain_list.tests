@@ -1,4 +1,12 @@
-// A slow, plain short list, written from the tickets' words. It only uses the package's rankings.
+// The slow model of a short list. It only uses the package's rankings, and shares no code with its
+// lists. It ranks with a budget of one pass, then two, and so on, and follows these rules:
+// - The entries are the candidates with the highest scores times boosts. Ties keep their order.
+// - One candidate is clearly ahead of another if it leads by more than the bound times the larger
+//   of their two boosts.
+// - An entry's best place is 1 plus the number that are clearly ahead of it. Its worst is the
+//   number that it isn't clearly ahead of, itself included.
+// - The run is settled once each entry's two places are the same. Until then it goes on, and ends
+//   as the ranking does.
 
 import pagerank { Entry, Outcome, Ranking, Shortlist, ShortlistOutcome }
 

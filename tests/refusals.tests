@@ -53,7 +53,7 @@ test "a boost that isn't finite and above 0 is refused, with its key" {
   expect "{BadBoost { key: 1 }}" == "a boost has to be finite, and above 0"
 }
 
-test "what a ranking refuses is refused in the same way, whatever the length" {
+test "a short list of any length refuses what a ranking does, in the same way" {
   length = each(0, 3, -1)
   (negative, zero) = (keyed([("tea", -1.0)]), keyed([("tea", 0.0)]))
   expect shop().shortlist(length, restart: only("canoe")) fails :unknown_restart_node("canoe")

@@ -171,7 +171,7 @@ test "a run stops by itself, whatever its tolerance" (shape: Shape, count: Small
   Sample(shape, count, seed).check_stopping(seed)
 }
 
-test "so does one where a link is repeated many times" (
+test "a run stops by itself, whatever its tolerance, where a link is repeated many times" (
   ring: RingSize,
   repeats: Repeats,
   first_weight: u8,
@@ -182,7 +182,7 @@ test "so does one where a link is repeated many times" (
 
 type ShortBudget = Int where 1 <= it <= 30
 
-test "a short list is the plain one, with boosts and without" (
+test "on larger graphs, a short list matches the slow model, with boosts and without" (
   shape: Shape,
   count: NodeCount,
   seed: u32,

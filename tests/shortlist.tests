@@ -10,7 +10,7 @@ test "a list stops when it's settled, even on the budget's last pass" {
   expect shop().rank(restart: only("tent")).best_effort().passes == 116
 }
 
-test "a close pair takes a while to settle" {
+test "a list of two close scores takes a while to settle" {
   outcome = shop().shortlist(2)
   expect listed(outcome, decimals: 4) == "tea 0.3598 1-1, mug 0.3573 2-2"
   expect outcome is :settled(list) and list.passes == 27
@@ -52,7 +52,7 @@ test "a list with a true tie ends as the ranking does" {
   expect listed(finest, decimals: 4) == expected and finest is :rounding_limit(_)
 }
 
-test "a tie with a node that's left out doesn't matter" {
+test "a tie with a node that's left out doesn't keep a list from settling" {
   outcome = fork().shortlist(4, restart: only("a"), leave_out: ["c"])
   expect listed(outcome, decimals: 4) == "a 0.5440 1-1, b 0.1824 2-2, d 0.0912 3-3"
   expect outcome is :settled(list) and list.passes == 30

@@ -87,14 +87,14 @@ test "a run whose bound sticks just above its tolerance stops, even on the budge
     == ["0.486486", "0.463514", "0.050000"]
 }
 
-test "until it has had its 334 passes, such a run ends as any other does" {
+test "before pass 334, a run whose bound sticks ends as any other run does" {
   graph = lumpy_seesaw()
   expect graph.rank(Settings { tolerance: 1e-13, max_passes: 333 }) is :out_of_passes(_)
   expect graph.rank(Settings { tolerance: 1.3e-13 }) is :converged(met) and met.passes == 202
   expect graph.rank(Settings { tolerance: 0.0 }) is :rounding_limit(finest) and finest.passes == 193
 }
 
-test "a list with a true tie stops when such a ranking does" {
+test "a list with a true tie stops at pass 334 if its bound sticks just above its tolerance" {
   boosts = keyed([("a", 343.0), ("b", 360.0)])
   outcome = lumpy_seesaw().shortlist(2, Settings { tolerance: 1e-13 }, boosts: boosts)
   expect outcome is :rounding_limit(list) and list.passes == 334
