@@ -1,6 +1,6 @@
 // Short lists with boosts, on graphs that are small enough to follow by hand.
 
-import pagerank { Settings, ShortlistOutcome }
+import pagerank { Builder, Settings, ShortlistOutcome }
 import ./helpers { budget, graph_of, keyed, listed, only, shop }
 
 fn after_tent(boosts: read Map<Text, F64>?) -> ShortlistOutcome<Text> {
@@ -59,4 +59,16 @@ test "a boosted node that no score has reached yet could still come first" {
   hurried = graph.shortlist(1, Settings { ..settings, max_passes: 2 }, only("a"), boosts: boosts)
   expect listed(hurried) == "a 1-2"
   expect listed(graph.shortlist(1, settings, only("a"), boosts: boosts)) == "d 1-1"
+}
+
+test "a list with a huge boost can converge before it finds its true winner" {
+  var builder = Builder<Text>.new()
+  for node in 0..200 { builder.add_link("{node}", "{node + 1}") }
+  (graph, boosts) = (builder.build(), keyed([("150", 1e12)]))
+
+  usual = graph.shortlist(1, restart: only("0"), boosts: boosts)
+  expect listed(usual) == "0 1-2" and usual is :converged(list) and list.passes == 143
+
+  finest = graph.shortlist(1, Settings { tolerance: 0.0 }, only("0"), boosts: boosts)
+  expect listed(finest) == "150 1-1" and finest is :settled(list) and list.passes == 178
 }

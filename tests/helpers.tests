@@ -50,6 +50,11 @@ pub fn has_scores(ranking: Ranking<Text>, expected: [F64]) -> Bool {
   ranking.scores.size == expected.size and distance <= ranking.error_bound
 }
 
+// Writes a ranking as "a 0.287500, b 0.712500".
+pub fn scored(ranking: Ranking<Text>) -> Text {
+  ranking.scores.map((key, score) => "{key} {score.to_fixed(6)}").join(", ")
+}
+
 // Writes a list as "tea 1-1, mug 2-3". With `decimals`, each entry has its score too, as in
 // "tea 0.36 1-1".
 pub fn listed(outcome: ShortlistOutcome<Text>, decimals: u8? = none) -> Text {

@@ -40,6 +40,15 @@ test "a score that has no meaning is refused as a start" {
   expect seesaw().rank(start: start) fails :bad_start_score("a")
 }
 
+test "a key that isn't in the graph is refused with a restart weight of 0, or a bad start score" {
+  graph = graph_of([("a", "b", 1.0)])
+  (restart, start) = (keyed([("a", 1.0), ("z", 0.0)]), keyed([("a", 1.0), ("z", -1.0)]))
+  expect graph.rank(restart: restart) fails :unknown_restart_node("z")
+  expect graph.shortlist(2, restart: restart) fails :unknown_restart_node("z")
+  expect graph.rank(start: start) fails :bad_start_score("z")
+  expect graph.shortlist(2, start: start) fails :bad_start_score("z")
+}
+
 test "a negative length is refused" {
   expect shop().shortlist(each(-1, Int.min_value())) fails BadLength {}
   expect "{BadLength {}}" == "a short list's length has to be at least 0"
@@ -76,6 +85,31 @@ test "a call that would be refused anyway isn't refused for its boosts" {
   expect shop().shortlist(3, start: keyed([("tea", -1.0)]), boosts: boosts) fails :bad_start_score(
     "tea"
   )
+}
+
+test "a call is refused for its settings first, then its restart, and then its start" {
+  (graph, start, boosts) = (graph_of([("a", "b", 1.0)]), keyed([("a", -1.0)]), keyed([("a", 0.0)]))
+  var settings = Settings { damping: 1.0, tolerance: -1.0, max_passes: 0 }, restart = only("z")
+  expect graph.rank(settings, restart, start) fails :bad_damping
+  expect graph.shortlist(-1, settings, restart, start, boosts: boosts) fails :bad_damping
+
+  settings.damping = 0.85
+  expect graph.rank(settings, restart, start) fails :bad_tolerance
+  expect graph.shortlist(-1, settings, restart, start, boosts: boosts) fails :bad_tolerance
+
+  settings.tolerance = 1e-9
+  expect graph.rank(settings, restart, start) fails :bad_max_passes
+  expect graph.shortlist(-1, settings, restart, start, boosts: boosts) fails :bad_max_passes
+
+  settings.max_passes = 10_000
+  expect graph.rank(settings, restart, start) fails :unknown_restart_node("z")
+  expect graph.shortlist(-1, settings, restart, start, boosts: boosts) fails :unknown_restart_node(
+    "z"
+  )
+
+  restart = only("a")
+  expect graph.rank(settings, restart, start) fails :bad_start_score("a")
+  expect graph.shortlist(-1, settings, restart, start, boosts: boosts) fails :bad_start_score("a")
 }
 
 test "a failure's message says what was wanted, and leaves out the key" {

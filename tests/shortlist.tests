@@ -52,6 +52,17 @@ test "a list with a true tie ends as the ranking does" {
   expect listed(finest, decimals: 4) == expected and finest is :rounding_limit(_)
 }
 
+test "a true tie goes by the scores that the run found, so a warm start can tip it" {
+  graph = graph_of([("a", "b", 1.0), ("a", "c", 1.0), ("b", "b", 1.0), ("c", "c", 1.0)])
+  cold = graph.shortlist(1, restart: only("a"))
+  expect listed(cold, decimals: 6) == "b 0.425000 1-2"
+  expect cold is :converged(list) and list.passes == 2
+
+  warm = graph.shortlist(1, restart: only("a"), start: only("c"))
+  expect listed(warm, decimals: 6) == "c 0.425000 1-2"
+  expect warm is :converged(list) and list.passes == 128
+}
+
 test "a tie with a node that's left out doesn't keep a list from settling" {
   outcome = fork().shortlist(4, restart: only("a"), leave_out: ["c"])
   expect listed(outcome, decimals: 4) == "a 0.5440 1-1, b 0.1824 2-2, d 0.0912 3-3"
@@ -65,6 +76,13 @@ test "leaving out wins over choosing among, and unknown keys are ignored" {
     ])
 
   expect listed(outcome, decimals: 4) == "lamp 0.0639 1-1, kettle 0.0405 2-2"
+  expect outcome is :settled(list) and list.passes == 28
+}
+
+test "a key that's left out or chosen twice counts once" {
+  among: List<Text> = ["kettle", "lamp", "kettle", "fuel"]
+  outcome = shop().shortlist(5, restart: only("tent"), leave_out: ["fuel", "fuel"], among: among)
+  expect listed(outcome, decimals: 6) == "lamp 0.063905 1-1, kettle 0.040480 2-2"
   expect outcome is :settled(list) and list.passes == 28
 }
 
@@ -83,6 +101,12 @@ test "with no damping, a walker only reaches where it restarts" {
   expect listed(outcome, decimals: 4) == "a 1.0000 1-1"
     and outcome is :settled(list)
     and list.passes == 1
+}
+
+test "a damping that's too small to move any score still makes candidates" {
+  outcome = graph_of([("a", "b", 1.0)]).shortlist(5, Settings { damping: 1e-200 }, only("a"))
+  expect listed(outcome) == "a 1-1, b 2-2" and outcome is :settled(list) and list.passes == 1
+  expect outcome.best_effort().entries.map(entry => entry.score) == [1.0, 0.0]
 }
 
 test "a share that's too small for a float still makes a candidate" {

@@ -2,12 +2,22 @@
 // graphs, and tests/shortlist.tests has the lists that stop because they're settled.
 
 import pagerank { Builder, Graph, Settings }
-import ./helpers { converged, graph_of, has_scores, keyed, listed, seesaw }
+import ./helpers { converged, graph_of, has_scores, keyed, listed, scored, seesaw }
 
 test "higher damping needs more passes" {
   graph = seesaw()
   passes = [0.5, 0.85, 0.99].map(damping => converged(graph.rank(Settings { damping })).passes)
   expect passes[0] < passes[1] < passes[2]
+}
+
+test "an infinite tolerance is met after one pass" {
+  (graph, settings) = (graph_of([("a", "b", 1.0)]), Settings { tolerance: F64.infinity() })
+  ranking = converged(graph.rank(settings))
+  expect scored(ranking) == "a 0.287500, b 0.712500"
+  expect ranking.passes == 1 and ranking.error_bound.to_fixed(6) == "2.408333"
+
+  outcome = graph.shortlist(2, settings)
+  expect listed(outcome) == "b 1-2, a 1-2" and outcome is :converged(list) and list.passes == 1
 }
 
 test "a tolerance that rounding just allows is met" {
@@ -83,8 +93,7 @@ test "a run whose bound sticks just above its tolerance stops, even on the budge
   expect outcome is :rounding_limit(_)
   ranking = outcome.best_effort()
   expect ranking.passes == 334 and 1e-13 < ranking.error_bound < 1.9e-13
-  expect ranking.scores.values().map(score => score.to_fixed(6))
-    == ["0.486486", "0.463514", "0.050000"]
+  expect scored(ranking) == "a 0.486486, b 0.463514, c 0.050000"
 }
 
 test "before pass 334, a run whose bound sticks ends as any other run does" {
@@ -92,6 +101,15 @@ test "before pass 334, a run whose bound sticks ends as any other run does" {
   expect graph.rank(Settings { tolerance: 1e-13, max_passes: 333 }) is :out_of_passes(_)
   expect graph.rank(Settings { tolerance: 1.3e-13 }) is :converged(met) and met.passes == 202
   expect graph.rank(Settings { tolerance: 0.0 }) is :rounding_limit(finest) and finest.passes == 193
+}
+
+// 50 / (1 - damping) is worked out in floats, and the float 0.9 is just above nine tenths.
+test "at a damping of 0.9, a run whose bound sticks stops at pass 501" {
+  settings = Settings { damping: 0.9, tolerance: 1.43e-13, max_passes: each(10_000, 501) }
+  outcome = lumpy_seesaw().rank(settings)
+  expect outcome is :rounding_limit(ranking) and ranking.passes == 501
+  expect scored(outcome.best_effort()) == "a 0.491228, b 0.475439, c 0.033333"
+  expect lumpy_seesaw().rank(Settings { ..settings, max_passes: 500 }) is :out_of_passes(_)
 }
 
 test "a list with a true tie stops at pass 334 if its bound sticks just above its tolerance" {
