@@ -27,9 +27,9 @@
 //     --
 //     41
 //
-// A walker who jumps goes through 11. A number that's flushed to 0 (tiny.stet) loses under 1e-150,
-// which happens at most a few times for each node and link. No graph that fits in memory has enough
-// of those to add up to another u.
+// A walker who jumps goes through 11. A number that's flushed to 0 (flushing.stet) loses under
+// 1e-150, which happens at most a few times for each node and link. No graph that fits in memory
+// has enough of those to add up to another u.
 
 // This is 128 u, which covers 2e with room to spare. It doesn't depend on the graph.
 pub const rounding_allowance = 64.0 * F64.epsilon()

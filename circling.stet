@@ -11,7 +11,7 @@
 //
 // The bound doesn't rest on any of this. A mean is only a start for the next pass, like a warm one.
 
-import ./tiny { none_tiny }
+import ./flushing { are_flushed }
 import ./weights { none_negative, normalize }
 
 // Whether a pass's change has shrunk by less than half of what it would in exact arithmetic.
@@ -43,7 +43,7 @@ pub fn Stretch.steady(edit self, edit scores: [F64], change: F64) {
 
   claim @node_count() == scores.size
   claim if none_negative(old scores) { none_negative(scores) }
-  claim if none_tiny(old scores) { none_tiny(scores) }
+  claim if are_flushed(old scores) { are_flushed(scores) }
 
   var travelled = 0.0
   for node, score in scores {
@@ -65,7 +65,7 @@ pub fn Stretch.steady(edit self, edit scores: [F64], change: F64) {
 
 fn Stretch.mean(self) -> List<F64>? {
   claim if result is some(mean) {
-    mean.size == @node_count() and none_negative(mean) and none_tiny(mean)
+    mean.size == @node_count() and none_negative(mean) and are_flushed(mean)
   }
 
   var mean = copy @origin

@@ -1,6 +1,6 @@
 // Compares boosted scores, which may be too small for a float, and says when one is surely higher.
 
-import ./tiny { is_tiny, products_rise }
+import ./flushing { is_under_flush_limit, products_rise }
 
 // Stands for a boosted score. Only the order of heights means anything.
 pub type Height = Int where it > Int.min_value()
@@ -10,20 +10,21 @@ const lift = (2.0).powi(600)
 const lifted_smallest = 5e-324 * lift
 
 // A product is lifted unless it's above this. It's the second normal float and not the first, so
-// that a product that's a rounding short of it isn't subnormal.
-const faint = F64.smallest_normal() * (1.0 + F64.epsilon())
+// that a product that's a rounding short of it isn't subnormal. It's far below the flush limit,
+// which is for scores: a boosted score is never flushed.
+const lift_limit = F64.smallest_normal() * (1.0 + F64.epsilon())
 
 // A higher height always means a higher exact product, since rounding never swaps two numbers. An
 // overflow doesn't either. Only one score can be above 1, so it can't make two of them tie.
 //
-// Heights are found in every pass, so they keep clear of subnormal floats too (tiny.stet).
+// Heights are found in every pass, so they keep clear of subnormal floats too (flushing.stet).
 pub fn height(score: F64, boost: F64) -> Height {
   claim never panics
 
-  // A run's scores aren't tiny, so only a tiny boost can make the product subnormal.
-  if not (is_tiny(boost) and is_surely_faint(score, boost)) {
+  // A run's scores are flushed, so only a boost under that limit can make the product subnormal.
+  if not (is_under_flush_limit(boost) and surely_needs_lift(score, boost)) {
     product = score * boost
-    if product > faint { return bits_of(product) }
+    if product > lift_limit { return bits_of(product) }
   }
 
   // These all go below the others. A boost that's too large to lift only gets here with a 0.
@@ -32,14 +33,14 @@ pub fn height(score: F64, boost: F64) -> Height {
 }
 
 // Spares a subnormal product, by trying a larger boost whose product is only just normal.
-fn is_surely_faint(score: F64, boost: F64) -> Bool {
+fn surely_needs_lift(score: F64, boost: F64) -> Bool {
   proved require boost > 0.0
 
-  claim if result { not score * boost > faint }
+  claim if result { not score * boost > lift_limit }
 
   if not score > 0.0 { return true }
-  larger = faint / score
-  boost <= larger and score * larger <= faint
+  larger = lift_limit / score
+  boost <= larger and score * larger <= lift_limit
 }
 
 // Returns boost * lift. A subnormal float's bits say how many times the smallest float it is.
@@ -100,7 +101,7 @@ proof fn heights_rise(lower: F64, higher: F64, boost: F64) {
 
 // Where the products fit in a float, heights order them just as multiplying by hand does.
 pub proof fn heights_follow_products(a: F64, a_boost: F64, b: F64, b_boost: F64) {
-  require a * a_boost > faint, b * b_boost >= 0.0
+  require a * a_boost > lift_limit, b * b_boost >= 0.0
 
   claim (height(a, a_boost) > height(b, b_boost)) == (a * a_boost > b * b_boost)
   claim (height(a, a_boost) == height(b, b_boost)) == (a * a_boost == b * b_boost)

@@ -80,7 +80,7 @@ test "rounding never makes a lead look sure, and costs it little" (seed: u32) {
   }
 }
 
-test "a tiny boost gives the height that plain multiplying does" (seed: u32) {
+test "a boost under the flush limit gives the height that plain multiplying does" (seed: u32) {
   var rng = random.new(seed)
   for _ in 0..20 {
     score = (1.0 + rng.float()).ldexp(-rng.between(-4, 490))
@@ -91,7 +91,7 @@ test "a tiny boost gives the height that plain multiplying does" (seed: u32) {
       (1.0 + rng.float()).ldexp(-rng.between(500, 1074))
     }
 
-    // Only a tiny boost is multiplied with care, so swapping the two takes the plain way.
+    // Only such a boost is multiplied with care, so swapping the two takes the plain way.
     expect height(score, boost) == height(boost, score)
   }
 }

@@ -9,7 +9,7 @@ pub module
 import ./heights { is_boost }
 import ./places { Contest, Placing, are_boosts, are_numbers, boost_in, have_scores }
 import ./sums
-import ./tiny { none_tiny }
+import ./flushing { are_flushed }
 import ./transitions { Link, Transitions, is_reachable, leads_to }
 import ./walk
 import ./weights { is_weight, none_negative, normalize }
@@ -526,7 +526,7 @@ fn Graph.restart_weights(self, restart: Map<K, F64>) -> List<F64> fails RankErro
 // Returns none if no node of this graph has a positive score to start from.
 fn Graph.warm_start(self, start: Map<K, F64>) -> List<F64>? fails RankError<K> {
   claim succeeds == every _, score in start { is_weight(score) }
-  claim if succeeds and result is some(scores) { none_negative(scores) and none_tiny(scores) }
+  claim if succeeds and result is some(scores) { none_negative(scores) and are_flushed(scores) }
 
   var scores = List.filled(@nodes.size, 0.0)
   for key, score in start {

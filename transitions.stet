@@ -2,7 +2,7 @@
 
 import math
 import ./sums
-import ./tiny { none_tiny }
+import ./flushing { are_flushed }
 import ./weights { none_negative, normalize }
 
 // A plain sum of n terms can be off by n roundings, so a node with millions of incoming links would
@@ -36,7 +36,7 @@ pub type Transitions {
   pub readonly links: ProofOnly<List<Link>>,
 }
   claim @incoming.columns.size == @links.size
-  claim none_negative(@incoming.values) and none_tiny(@incoming.values)
+  claim none_negative(@incoming.values) and are_flushed(@incoming.values)
   claim every source in @incoming.columns { source < @node_count() }
   claim @dead_ends.size <= @node_count()
   // The dead ends are all listed, once each, and no other node is.
@@ -67,7 +67,7 @@ pub fn Transitions.new(node_count: Size, links: [Link]) -> Transitions {
       identical(outgoing.values[at], unscaled.values[at])
     }
 
-    invariant none_tiny(outgoing.values[..outgoing.starts[node]])
+    invariant are_flushed(outgoing.values[..outgoing.starts[node]])
     invariant dead_ends.map(end => Int(end)) == dead_ends_of(links, node)
 
     (from, to) = (outgoing.starts[node], outgoing.starts[node + 1])
@@ -252,7 +252,7 @@ fn Rows.transposed(self) -> Rows {
   claim never panics
   claim result.starts.size == @starts.size and result.columns.size == @columns.size
   claim if none_negative(@values) { none_negative(result.values) }
-  claim if none_tiny(@values) { none_tiny(result.values) }
+  claim if are_flushed(@values) { are_flushed(result.values) }
   claim every column in result.columns { column < @starts.size - 1 }
   claim every row in 0..@starts.size - 1 {
     result.starts[row + 1] == result.starts[row] + @columns.count(column => column == row)
@@ -284,7 +284,7 @@ fn Rows.with_room<T>(row_count: Size, items: [T], row_of: fn(T) -> u32) -> Rows 
   proved require row_count <= u32.max_value(), every item in items { row_of(item) < row_count }
 
   claim result.starts.size == row_count + 1 and result.columns.size == items.size
-  claim none_negative(result.values) and none_tiny(result.values)
+  claim none_negative(result.values) and are_flushed(result.values)
   claim every column in result.columns { column == 0 }
   claim every row in 0..=row_count {
     result.starts[row] == items.count(item => row_of(item) < row)

@@ -5,7 +5,7 @@ import ./bound { error_bound }
 import ./circling { Stretch, has_stalled }
 import ./places { Contest, have_scores }
 import ./sums
-import ./tiny { flush, none_tiny }
+import ./flushing { flush, are_flushed }
 import ./transitions { Transitions, leads_to }
 import ./weights { none_negative }
 
@@ -34,7 +34,7 @@ pub fn run(
   require restart.size == start.size, settings.max_passes >= 1
   proved require restart.size == moves.node_count()
   proved require 0.0 <= settings.damping < 1.0, none_negative(restart), none_negative(start)
-  proved require none_tiny(restart), none_tiny(start)
+  proved require are_flushed(restart), are_flushed(start)
   proved require if contest is some(watched) { have_scores(watched.candidates, restart) }
 
   claim terminates
@@ -128,10 +128,12 @@ fn reason_to_stop(settings: Settings, passes: Int, bound: F64, is_settled: Bool)
   if is_settled { return :settled }
   if bound <= settings.tolerance { return :converged }
 
-  // No pass can bring the bound below this floor, and rounding may hold it at up to twice that.
-  floor = error_bound(settings.damping, 0.0)
+  // No pass can bring the bound below this, and rounding may hold it at up to twice as much.
+  rounding_limit = error_bound(settings.damping, 0.0)
   is_overdue = F64(passes) >= patience / (1.0 - settings.damping)
-  if bound <= 2.0 * floor and (settings.tolerance < floor or is_overdue) { return :rounding_limit }
+  if bound <= 2.0 * rounding_limit and (settings.tolerance < rounding_limit or is_overdue) {
+    return :rounding_limit
+  }
 
   // This comes last, since it tells the caller that more passes may help.
   if passes >= settings.max_passes { return :out_of_passes }
@@ -144,9 +146,9 @@ fn pass(moves: Transitions, restart: [F64], damping: F64, scores: [F64], edit ne
   require scores.size == restart.size, next.size == restart.size
   proved require restart.size == moves.node_count()
 
-  // A tiny number would slow this pass down, or the next one.
-  proved require none_tiny(restart), none_tiny(scores)
-  claim none_tiny(next)
+  // A number under the flush limit would slow this pass down, or the next one.
+  proved require are_flushed(restart), are_flushed(scores)
+  claim are_flushed(next)
 
   // It reads each node's links once, and the dead ends once. test/linear.sh counts all of its work.
   claim Transitions.inflow.calls.size == next.size and Transitions.stranded.calls.size == 1

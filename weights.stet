@@ -2,7 +2,7 @@
 
 import math
 import ./sums
-import ./tiny { flush, none_tiny }
+import ./flushing { flush, are_flushed }
 
 pub fn is_weight(x: F64) -> Bool {
   claim result == (0.0 <= x <= F64.max_value())
@@ -15,11 +15,11 @@ pub fn is_weight(x: F64) -> Bool {
 //
 // However many weights there are, each result is within four roundings of its exact value: one in
 // its numerator, two in its denominator, and the division. The error bound counts on that. The
-// exception is a share that would be tiny, which becomes 0.
+// exception is a share under the flush limit, which becomes 0.
 pub fn normalize(edit weights: [F64]) -> Bool {
   claim result == any weight in old weights { weight > 0.0 }
   claim if none_negative(old weights) { none_negative(weights) }
-  claim none_tiny(weights)
+  claim are_flushed(weights)
   claim every at, weight in old weights {
     if weight == 0.0 { weights[at] == 0.0 }
   }
@@ -42,7 +42,7 @@ inline fn divide(edit weights: [F64], divisor: F64) {
   proved require divisor > 0.0
 
   claim every at, weight in old weights { keeps_sign(weight, weights[at]) }
-  claim none_tiny(weights)
+  claim are_flushed(weights)
 
   for edit weight in weights { weight = flush(weight / divisor) }
 }

@@ -42,7 +42,7 @@ test "shares add up to one" (numbers: List<F64>) {
   expect math.exact_sum(shares).is_near(1.0, 2.0 * F64.epsilon())
 }
 
-test "a share that would be tiny is 0, however large its weight is" {
+test "a share under the flush limit is 0, however large its weight is" {
   expect normalized([1.0, 1e-149, 1e-151, 5e-324]) == [1.0, 1e-149, 0.0, 0.0]
   expect normalized([1e300, 1e100]) == [1.0, 0.0]
 }

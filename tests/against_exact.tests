@@ -16,7 +16,7 @@ table Weight | value: F64 {
   one        | 1.0
   tenth      | 0.1
   seven      | 7.0
-  faint      | 1e-17
+  negligible | 1e-17
   smallest   | 5e-324
   largest    | 1.7976931348623157e308
 }
@@ -144,7 +144,7 @@ test "the bound is tight where the error only fades by the damping" (passes: Bud
 test "the bound holds down to the rounding limit, with many blocks of links" (seed: u32) {
   var rng = random.new(seed), links = List<(Node, Node, Weight)>()
   for _ in 0..400 {
-    weight = rng.choice([Weight.one, :tenth, :seven, :faint]) else panic("there are four")
+    weight = rng.choice([Weight.one, :tenth, :seven, :negligible]) else panic("there are four")
     links.push((rng.below(node_count - 1), rng.below(node_count), weight))
   }
 
