@@ -7,7 +7,7 @@
 pub module
 
 import ./heights { is_boost }
-import ./places { Contest, Placing, are_boosts, are_numbers, boost_in, have_scores }
+import ./places { Contest, Placing, are_boosts, are_at_least_zero, boost_in, are_below }
 import ./sums
 import ./flushing { are_flushed }
 import ./transitions { Link, Transitions, is_reachable, leads_to }
@@ -308,7 +308,7 @@ pub fn Graph.shortlist(
   // It says "settled" just when no place is in doubt. That there's no NaN is checked by the run.
   claim if succeeds {
     every walk.run(_, _, _, _, _) returned found {
-      if are_numbers(found.scores) and found.error_bound >= 0.0 {
+      if are_at_least_zero(found.scores) and found.error_bound >= 0.0 {
         (result is :settled(_)) == are_sure(result.best_effort().entries)
       }
     }
@@ -408,12 +408,12 @@ fn Graph.boosts_by_node(self, boosts: read Map<K, F64>?) -> List<F64> fails BadB
 }
 
 fn Graph.entries(self, contest: Contest, found: walk.Run) -> List<Entry<K>> {
-  proved require found.scores.size == @nodes.size, have_scores(contest.candidates, found.scores)
+  proved require found.scores.size == @nodes.size, are_below(contest.candidates, found.scores.size)
 
   claim terminates
   claim never panics
   claim @names(result, contest.placings(found.scores, found.error_bound), found.scores)
-  claim if are_numbers(found.scores) and found.error_bound >= 0.0 {
+  claim if are_at_least_zero(found.scores) and found.error_bound >= 0.0 {
     contest.is_settled(found.scores, found.error_bound) == are_sure(result)
   }
 

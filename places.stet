@@ -2,7 +2,7 @@
 // really hold.
 
 import ./heights { Span, bits_of, is_boost }
-import ./sweep { are_falling }
+import ./sweep { heights_fall }
 
 // The nodes that may be listed, in ascending order, and how many of them are. `boosts` has every
 // node's boost, or is empty if each candidate's is 1.
@@ -13,7 +13,7 @@ pub type Contest {
 }
   claim is_ascending(@candidates) and @length <= @candidates.size
   claim @candidates.size <= u32.max_value()
-  claim are_boosts(@boosts) and (@boosts.is_empty() or have_scores(@candidates, @boosts))
+  claim are_boosts(@boosts) and (@boosts.is_empty() or are_below(@candidates, @boosts.size))
 
 pub data Placing { node: u32, best: Int, worst: Int }
 
@@ -56,37 +56,37 @@ fn Contest.field(self, scores: [F64]) -> Field { Field { scores, boosts: @boosts
 
 // Returns the list, with the highest boosted score first.
 pub fn Contest.placings(self, scores: [F64], bound: F64) -> List<Placing> {
-  proved require have_scores(@candidates, scores)
+  proved require are_below(@candidates, scores.size)
 
   claim terminates
   claim never panics
   claim result.size == @length and every placing in result { @candidates.has(placing.node) }
   claim result.map(placing => placing.node) == in_order(@candidates, @field(scores))[..@length]
-  claim if are_numbers(scores) and bound >= 0.0 {
+  claim if are_at_least_zero(scores) and bound >= 0.0 {
     every placing in result { @is_counted(@field(scores), bound, placing) }
   }
 
-  claim if are_numbers(scores) {
+  claim if are_at_least_zero(scores) {
     is_top(result.map(placing => placing.node), @candidates, @field(scores))
   }
 
   field = @field(scores)
-  prove covers(field, @candidates)
+  prove are_below(@candidates, field.node_count())
   listed = leaders(@candidates, field, @length)
   proof the_first_are_top(@candidates, in_order(@candidates, field), field, @length)
   last = listed.last() else return []
   if not @boosts.is_empty() { return boosted_places(listed, @candidates, field, bound) }
 
   // Every entry is clearly ahead of the other candidates, so they can't affect its places.
-  prove @candidates.has(last) and has_node(field, last)
+  prove @candidates.has(last) and last < field.node_count()
   near = @candidates.filter(node => not field.is_clearly_ahead(last, node, bound))
   prove is_ascending(near)
   spec kept = near
   rivals = in_order(near, field)
-  prove is_in_order(rivals, field) and have_scores(rivals, scores)
+  prove is_in_order(rivals, field) and are_below(rivals, scores.size)
   prove kept == @candidates.filter(other => not leads(field, bound, last, other))
   prove every node in listed {
-    if are_numbers(scores) and bound >= 0.0 {
+    if are_at_least_zero(scores) and bound >= 0.0 {
       best_place(rivals, field, bound, node) == best_place(@candidates, field, bound, node)
         and worst_place(rivals, field, bound, node) == worst_place(@candidates, field, bound, node)
     }
@@ -101,12 +101,14 @@ pub fn Contest.placings(self, scores: [F64], bound: F64) -> List<Placing> {
 // With no boosts, the rivals that are clearly ahead of a node come first, and those behind it last.
 fn place(node: u32, rivals: [u32], field: Field, bound: F64) -> Placing {
   proved require field.boosts.is_empty()
-  proved require node < field.scores.size, covers(field, rivals), is_in_order(rivals, field)
+  proved require node < field.scores.size,
+    are_below(rivals, field.node_count()),
+    is_in_order(rivals, field)
 
   claim terminates
   claim never panics
   claim result.node == node
-  claim if are_numbers(field.scores) {
+  claim if are_at_least_zero(field.scores) {
     result.best == best_place(rivals, field, bound, node)
       and result.worst == worst_place(rivals, field, bound, node)
   }
@@ -120,9 +122,11 @@ fn place(node: u32, rivals: [u32], field: Field, bound: F64) -> Placing {
 // With boosts they can be anywhere, so it takes a sweep to count them.
 fn boosted_places(listed: [u32], candidates: [u32], field: Field, bound: F64) -> List<Placing> {
   proved require not field.boosts.is_empty(), are_boosts(field.boosts)
-  proved require not listed.is_empty(), covers(field, listed), is_in_order(listed, field)
+  proved require not listed.is_empty(),
+    are_below(listed, field.node_count()),
+    is_in_order(listed, field)
   proved require is_ascending(candidates),
-    covers(field, candidates),
+    are_below(candidates, field.node_count()),
     candidates.size <= u32.max_value()
 
   claim terminates
@@ -165,7 +169,7 @@ fn boosted_places(listed: [u32], candidates: [u32], field: Field, bound: F64) ->
 
 // Returns a span that's only above what all of these are above.
 fn weakest_of(entries: [Span]) -> Span {
-  proved require not entries.is_empty(), are_falling(entries)
+  proved require not entries.is_empty(), heights_fall(entries)
 
   claim never panics
   claim every entry in entries { result.low <= entry.low and result.height <= entry.height }
@@ -178,11 +182,11 @@ fn weakest_of(entries: [Span]) -> Span {
 // Whether each entry's best and worst places are the same. That's so when each is clearly ahead of
 // the next, and the last of all the rest, which is much quicker to find out than the places are.
 pub fn Contest.is_settled(self, scores: [F64], bound: F64) -> Bool {
-  proved require have_scores(@candidates, scores)
+  proved require are_below(@candidates, scores.size)
 
   claim terminates
   claim never panics
-  claim if are_numbers(scores) and bound >= 0.0 {
+  claim if are_at_least_zero(scores) and bound >= 0.0 {
     result == every node in in_order(@candidates, @field(scores))[..@length] {
       is_sure(@candidates, @field(scores), bound, node)
     }
@@ -210,7 +214,7 @@ pub fn Contest.is_settled(self, scores: [F64], bound: F64) -> Bool {
   prove if is_sound(field, bound) and @length > 0 {
     (if field.boosts.is_empty() { leads_the_rest(order, field, bound, @length - 1) })
       and leads_the_rest(order, field, bound, @length - 1) == every node in @candidates {
-        height_at(field, node) >= height_at(field, order[@length - 1])
+        standing_at(field, node) >= standing_at(field, order[@length - 1])
           or leads(field, bound, order[@length - 1], node)
       }
   } by {
@@ -227,7 +231,8 @@ pub fn Contest.is_settled(self, scores: [F64], bound: F64) -> Bool {
   })
 }
 
-inline fn Field.height(self, node: u32) -> Int {
+// Returns what the nodes are sorted by. That's a plain score's bits, or a boosted score's height.
+inline fn Field.standing(self, node: u32) -> Int {
   if @boosts.is_empty() {
     bits_of(@scores[node])
   } else {
@@ -242,10 +247,10 @@ fn Field.span(self, node: u32, bound: F64) -> Span {
 }
 
 fn Field.spans(self, nodes: [u32], bound: F64) -> List<Span> {
-  proved require not @boosts.is_empty(), covers(self, nodes), is_in_order(nodes, self)
+  proved require not @boosts.is_empty(), are_below(nodes, @node_count()), is_in_order(nodes, self)
 
   claim never panics
-  claim result == nodes.map(node => span_at(self, bound, node)) and are_falling(result)
+  claim result == nodes.map(node => span_at(self, bound, node)) and heights_fall(result)
 
   nodes.map(node => @span(node, bound))
 }
@@ -264,70 +269,70 @@ const sample_spacing = 61
 // Returns the first `count` nodes of `in_order`, or all if there are fewer. It runs after every
 // pass, so it only sorts a sample, and then the nodes that beat the sample's own first `count`.
 fn leaders(nodes: [u32], field: Field, count: Int) -> List<u32> {
-  proved require count >= 0, is_ascending(nodes), covers(field, nodes)
+  proved require count >= 0, is_ascending(nodes), are_below(nodes, field.node_count())
 
   claim terminates
   claim never panics
   claim result == in_order(nodes, field)[..min(count, nodes.size)]
 
-  prove every node in nodes { field.height(node) == height_at(field, node) }
-  floor = floor_for(nodes, field, count)
+  prove every node in nodes { field.standing(node) == standing_at(field, node) }
+  cutoff = cutoff_for(nodes, field, count)
   spec order = in_order(nodes, field)
   prove order.size == nodes.size
-  above = nodes.filter(node => field.height(node) > floor)
-  prove above == nodes.filter(node => height_at(field, node) > floor)
+  above = nodes.filter(node => field.standing(node) > cutoff)
+  prove above == nodes.filter(node => standing_at(field, node) > cutoff)
   var found = in_order(above, field)
-  prove found.size == nodes.count(node => height_at(field, node) > floor)
-  prove is_front(found, nodes, field, floor + 1)
-  proof front_comes_first(found, nodes, order, field, floor + 1)
+  prove found.size == nodes.count(node => standing_at(field, node) > cutoff)
+  prove is_front(found, nodes, field, cutoff + 1)
+  proof front_comes_first(found, nodes, order, field, cutoff + 1)
   if found.size < count {
-    level = nodes.filter(node => field.height(node) == floor)
-    prove level == nodes.filter(node => height_at(field, node) == floor)
+    level = nodes.filter(node => field.standing(node) == cutoff)
+    prove level == nodes.filter(node => standing_at(field, node) == cutoff)
     prove is_ascending(level)
-    prove level.size == nodes.count(node => height_at(field, node) == floor)
-    prove found.size + level.size == nodes.count(node => height_at(field, node) >= floor)
+    prove level.size == nodes.count(node => standing_at(field, node) == cutoff)
+    prove found.size + level.size == nodes.count(node => standing_at(field, node) >= cutoff)
     found += level
-    prove is_front(found, nodes, field, floor)
-    proof front_comes_first(found, nodes, order, field, floor)
+    prove is_front(found, nodes, field, cutoff)
+    proof front_comes_first(found, nodes, order, field, cutoff)
   }
 
   found.truncate(count)
   found
 }
 
-// Returns a height that at least `count` of the nodes reach, or else all of them.
-fn floor_for(nodes: [u32], field: Field, count: Int) -> Int {
-  proved require count >= 0, covers(field, nodes)
+// Returns a standing that at least `count` of the nodes reach, or else all of them.
+fn cutoff_for(nodes: [u32], field: Field, count: Int) -> Int {
+  proved require count >= 0, are_below(nodes, field.node_count())
 
   claim terminates
   claim never panics
-  claim nodes.count(node => height_at(field, node) >= result) >= min(count, nodes.size)
+  claim nodes.count(node => standing_at(field, node) >= result) >= min(count, nodes.size)
 
   sample = List.filled_by(nodes.size / sample_spacing, at => nodes[at * sample_spacing])
   spec drawn = sample
-  ranked = in_order(sample, field)
-  marker = ranked.get(count) else return -Int.max_value()
-  floor = field.height(marker)
-  prove ranked.count(node => height_at(field, node) >= floor) >= count
-  proof a_sample_counts_no_more(nodes, drawn, field, floor)
-  floor
+  order = in_order(sample, field)
+  marker = order.get(count) else return -Int.max_value()
+  cutoff = field.standing(marker)
+  prove order.count(node => standing_at(field, node) >= cutoff) >= count
+  proof a_sample_counts_no_more(nodes, drawn, field, cutoff)
+  cutoff
 }
 
-// Sorts by height, highest first, and equal heights keep their order. Unlike a sort that compares,
+// Sorts by standing, highest first, and equal ones keep their order. Unlike a sort that compares,
 // `sort_by_int` takes linear time, so a pass is linear however long the list is.
 fn in_order(take nodes: List<u32>, field: Field) -> List<u32> {
-  proved require covers(field, nodes)
+  proved require are_below(nodes, field.node_count())
 
   claim terminates
   claim never panics
   claim is_permutation(result, old nodes)
     and result.size == old nodes.size
-    and covers(field, result)
-  claim result.sorted((a, b) => height_at(field, a) > height_at(field, b))
+    and are_below(result, field.node_count())
+  claim result.sorted((a, b) => standing_at(field, a) > standing_at(field, b))
   claim if is_ascending(old nodes) { is_in_order(result, field) }
 
   var order = take nodes
-  order.sort_by_int(node => -field.height(node))
+  order.sort_by_int(node => -field.standing(node))
   order
 }
 
@@ -339,12 +344,17 @@ spec fn is_ascending(nodes: [u32]) -> Bool {
   }
 }
 
-pub spec fn have_scores(nodes: [u32], scores: [F64]) -> Bool {
-  every node in nodes { node < scores.size }
+pub spec fn are_below(nodes: [u32], limit: Int) -> Bool {
+  every node in nodes { node < limit }
 }
 
-// None is negative or a NaN.
-pub spec fn are_numbers(scores: [F64]) -> Bool {
+// The nodes below this have a score, and a boost if there are boosts.
+spec fn Field.node_count(self) -> Int {
+  if @boosts.is_empty() { @scores.size } else { min(@scores.size, @boosts.size) }
+}
+
+// Unlike `weights.none_negative`, this rules out a NaN too.
+pub spec fn are_at_least_zero(scores: [F64]) -> Bool {
   every score in scores { score >= 0.0 }
 }
 
@@ -353,15 +363,7 @@ pub spec fn are_boosts(boosts: [F64]) -> Bool {
 }
 
 spec fn is_sound(field: Field, bound: F64) -> Bool {
-  are_numbers(field.scores) and are_boosts(field.boosts) and bound >= 0.0
-}
-
-spec fn covers(field: Field, nodes: [u32]) -> Bool {
-  every node in nodes { has_node(field, node) }
-}
-
-spec fn has_node(field: Field, node: u32) -> Bool {
-  node < field.scores.size and (field.boosts.is_empty() or node < field.boosts.size)
+  are_at_least_zero(field.scores) and are_boosts(field.boosts) and bound >= 0.0
 }
 
 spec fn score_at(field: Field, node: Int) -> F64 { field.scores.get(node) else 0.0 }
@@ -370,7 +372,7 @@ pub spec fn boost_in(boosts: [F64], node: Int) -> F64 { boosts.get(node) else 1.
 
 spec fn boost_at(field: Field, node: Int) -> F64 { boost_in(field.boosts, node) }
 
-spec fn height_at(field: Field, node: Int) -> Int {
+spec fn standing_at(field: Field, node: Int) -> Int {
   opaque
 
   claim Int.min_value() < result <= Int.max_value()
@@ -384,8 +386,8 @@ spec fn span_at(field: Field, bound: F64, node: Int) -> Span {
 }
 
 spec fn precedes(field: Field, a: u32, b: u32) -> Bool {
-  height_at(field, a) > height_at(field, b)
-    or (height_at(field, a) == height_at(field, b) and a < b)
+  standing_at(field, a) > standing_at(field, b)
+    or (standing_at(field, a) == standing_at(field, b) and a < b)
 }
 
 spec fn outranks(field: Field, a: u32, b: u32) -> Bool {
@@ -434,7 +436,7 @@ spec fn stands_clear(order: [u32], field: Field, bound: F64, length: Int) -> Boo
     and every at in 1..length { leads(field, bound, order[at - 1], order[at]) }
 }
 
-spec fn is_falling(nodes: [u32], field: Field) -> Bool {
+spec fn scores_fall(nodes: [u32], field: Field) -> Bool {
   every j in 0..nodes.size {
     every i in 0..j { score_at(field, nodes[i]) >= score_at(field, nodes[j]) }
   }
@@ -446,37 +448,37 @@ spec fn is_in_order(nodes: [u32], field: Field) -> Bool {
   }
 }
 
-// These are just the nodes that reach the floor, in order.
-spec fn is_front(front: [u32], nodes: [u32], field: Field, floor: Int) -> Bool {
+// These are just the nodes that reach the cutoff, in order.
+spec fn is_front(front: [u32], nodes: [u32], field: Field, cutoff: Int) -> Bool {
   is_in_order(front, field)
-    and (every node in front { nodes.has(node) and height_at(field, node) >= floor })
+    and (every node in front { nodes.has(node) and standing_at(field, node) >= cutoff })
     and every node in nodes {
-      if height_at(field, node) >= floor { front.has(node) }
+      if standing_at(field, node) >= cutoff { front.has(node) }
     }
 }
 
-proof fn front_comes_first(front: [u32], nodes: [u32], order: [u32], field: Field, floor: Int) {
-  require is_front(front, nodes, field, floor),
+proof fn front_comes_first(front: [u32], nodes: [u32], order: [u32], field: Field, cutoff: Int) {
+  require is_front(front, nodes, field, cutoff),
     is_in_order(order, field),
     is_permutation(order, nodes)
 
   claim front.is_prefix_of(order)
 
-  end = order.find_where(node => height_at(field, node) < floor) else order.size
+  end = order.find_where(node => standing_at(field, node) < cutoff) else order.size
   same_members_sorted(front, order[..end], (a, b) => precedes(field, a, b))
 }
 
-proof fn a_sample_counts_no_more(nodes: [u32], sample: [u32], field: Field, floor: Int) {
+proof fn a_sample_counts_no_more(nodes: [u32], sample: [u32], field: Field, cutoff: Int) {
   require sample.size * sample_spacing <= nodes.size
   require every at, node in sample { node == nodes[at * sample_spacing] }
 
-  claim sample.count(node => height_at(field, node) >= floor)
-    <= nodes.count(node => height_at(field, node) >= floor)
+  claim sample.count(node => standing_at(field, node) >= cutoff)
+    <= nodes.count(node => standing_at(field, node) >= cutoff)
   decreases sample.size
 
   if sample.size > 0 {
     last = sample.size - 1
-    a_sample_counts_no_more(nodes[..last * sample_spacing], sample[..last], field, floor)
+    a_sample_counts_no_more(nodes[..last * sample_spacing], sample[..last], field, cutoff)
   }
 }
 
@@ -531,31 +533,31 @@ proof fn only_near_spans_count(
       leads(field, bound, node, other) and not leads(field, bound, other, node)
     }
   } by {
-    a_leader_is_higher(field, bound, node, other)
-    a_leader_is_higher(field, bound, other, node)
+    a_leader_stands_higher(field, bound, node, other)
+    a_leader_stands_higher(field, bound, other, node)
   }
 
   prove best_place(rivals, field, bound, node) == best_place(nodes, field, bound, node)
   prove worst_place(rivals, field, bound, node) == worst_place(nodes, field, bound, node)
 }
 
-proof fn a_leader_is_higher(field: Field, bound: F64, a: u32, b: u32) {
+proof fn a_leader_stands_higher(field: Field, bound: F64, a: u32, b: u32) {
   require is_sound(field, bound)
 
-  claim if leads(field, bound, a, b) { height_at(field, a) > height_at(field, b) }
+  claim if leads(field, bound, a, b) { standing_at(field, a) > standing_at(field, b) }
 }
 
 proof fn leads_carry_on(field: Field, bound: F64, a: u32, b: u32, c: u32) {
   require is_sound(field, bound), leads(field, bound, a, b)
 
   claim if leads(field, bound, b, c) { leads(field, bound, a, c) }
-  claim if field.boosts.is_empty() and height_at(field, b) >= height_at(field, c) {
+  claim if field.boosts.is_empty() and standing_at(field, b) >= standing_at(field, c) {
     leads(field, bound, a, c)
   }
 
-  a_leader_is_higher(field, bound, a, b)
-  a_leader_is_higher(field, bound, b, c)
-  if field.boosts.is_empty() and height_at(field, b) >= height_at(field, c) {
+  a_leader_stands_higher(field, bound, a, b)
+  a_leader_stands_higher(field, bound, b, c)
+  if field.boosts.is_empty() and standing_at(field, b) >= standing_at(field, c) {
     prove score_at(field, b) >= score_at(field, c)
   }
 }
@@ -572,7 +574,7 @@ proof fn sure_means_clear(nodes: [u32], order: [u32], field: Field, bound: F64, 
   prove best_place(nodes, field, bound, node) == best_place(order, field, bound, node)
   prove worst_place(nodes, field, bound, node) == worst_place(order, field, bound, node)
   prove every other in order[at..] { not leads(field, bound, other, node) } by {
-    a_leader_is_higher(field, bound, other, node)
+    a_leader_stands_higher(field, bound, other, node)
   }
 
   prove best_place(order, field, bound, node) == best_place(order[..at], field, bound, node)
@@ -630,13 +632,17 @@ proof fn the_last_decides(nodes: [u32], order: [u32], field: Field, bound: F64, 
 
   claim if field.boosts.is_empty() { leads_the_rest(order, field, bound, at) }
   claim leads_the_rest(order, field, bound, at) == every node in nodes {
-    height_at(field, node) >= height_at(field, order[at]) or leads(field, bound, order[at], node)
+    standing_at(field, node) >= standing_at(field, order[at])
+      or leads(field, bound, order[at], node)
   }
 
-  if at + 1 < order.size { a_leader_is_higher(field, bound, order[at], order[at + 1]) }
+  if at + 1 < order.size {
+    a_leader_stands_higher(field, bound, order[at], order[at + 1])
+  }
+
   prove every later in at + 1..order.size {
     nodes.has(order[later])
-      and height_at(field, order[later]) < height_at(field, order[at])
+      and standing_at(field, order[later]) < standing_at(field, order[at])
       and if field.boosts.is_empty() { leads(field, bound, order[at], order[later]) }
   } by {
     leads_carry_on(field, bound, order[at], order[at + 1], order[later])
@@ -646,27 +652,27 @@ proof fn the_last_decides(nodes: [u32], order: [u32], field: Field, bound: F64, 
 proof fn the_first_are_top(nodes: [u32], order: [u32], field: Field, length: Int) {
   require is_permutation(order, nodes), is_in_order(order, field), 0 <= length <= order.size
 
-  claim if are_numbers(field.scores) { is_top(order[..length], nodes, field) }
+  claim if are_at_least_zero(field.scores) { is_top(order[..length], nodes, field) }
 }
 
 proof fn leads_are_partitioned(order: [u32], field: Field, bound: F64, node: u32) {
   require is_in_order(order, field), field.boosts.is_empty()
 
-  claim if are_numbers(field.scores) {
+  claim if are_at_least_zero(field.scores) {
     order.is_partitioned(other => leads(field, bound, other, node))
   }
 
-  claim if are_numbers(field.scores) {
+  claim if are_at_least_zero(field.scores) {
     order.is_partitioned(other => not leads(field, bound, node, other))
   }
 
-  if are_numbers(field.scores) { prove is_falling(order, field) }
+  if are_at_least_zero(field.scores) { prove scores_fall(order, field) }
 }
 
 pub proof fn settled_means_sure(contest: Contest, scores: [F64], bound: F64, list: [Placing]) {
-  require have_scores(contest.candidates, scores), list == contest.placings(scores, bound)
+  require are_below(contest.candidates, scores.size), list == contest.placings(scores, bound)
 
-  claim if are_numbers(scores) and bound >= 0.0 {
+  claim if are_at_least_zero(scores) and bound >= 0.0 {
     contest.is_settled(scores, bound) == every placing in list { placing.best == placing.worst }
   }
 }

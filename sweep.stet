@@ -8,7 +8,7 @@ import ./tally { Tally }
 
 // Says for each entry how many rivals are above it. Both lists have their highest first.
 pub fn count_above(entries: [Span], rivals: [Span]) -> List<Int> {
-  proved require are_falling(entries), are_falling(rivals), rivals.size <= u32.max_value()
+  proved require heights_fall(entries), heights_fall(rivals), rivals.size <= u32.max_value()
 
   claim terminates
   claim never panics
@@ -18,7 +18,8 @@ pub fn count_above(entries: [Span], rivals: [Span]) -> List<Int> {
   var by_low = copy rivals
   by_low.sort_by_int(rival => -rival.low)
 
-  // The tally has the rank of each rival whose low end is above the current entry's height.
+  // For each rival whose low end is above the current entry's height, the tally has the number of
+  // rivals that are higher than it.
   var tally = Tally(u32(rivals.size)), added = 0, counts = List<Int>()
   for at, entry in entries {
     invariant tally.numbers == by_low[..added].map(rival => higher(rivals, rival.height))
@@ -31,14 +32,14 @@ pub fn count_above(entries: [Span], rivals: [Span]) -> List<Int> {
       decreases by_low.size - added
       invariant tally.numbers == by_low[..added].map(rival => higher(rivals, rival.height))
 
-      tally.add(rank(rivals, by_low[added].height))
+      tally.add(count_higher(rivals, by_low[added].height))
       added += 1
     }
 
     // The rivals that are left have lower low ends, so none of them is above this entry.
     prove every rival in by_low[added..] { rival.low <= entry.height }
     proof the_tally_has_those_above(rivals, by_low, added, entry)
-    counts.push(tally.count_below(rank(rivals, entry.high)))
+    counts.push(tally.count_below(count_higher(rivals, entry.high)))
   }
 
   counts
@@ -46,7 +47,7 @@ pub fn count_above(entries: [Span], rivals: [Span]) -> List<Int> {
 
 // The same, for the rivals that are below each entry.
 pub fn count_below(entries: [Span], rivals: [Span]) -> List<Int> {
-  proved require are_falling(entries), are_falling(rivals), rivals.size <= u32.max_value()
+  proved require heights_fall(entries), heights_fall(rivals), rivals.size <= u32.max_value()
 
   claim terminates
   claim never panics
@@ -62,8 +63,8 @@ pub fn count_below(entries: [Span], rivals: [Span]) -> List<Int> {
 }
 
 // Returns how many rivals are higher than this.
-fn rank(rivals: [Span], height: Height) -> Int {
-  proved require are_falling(rivals)
+fn count_higher(rivals: [Span], height: Height) -> Int {
+  proved require heights_fall(rivals)
 
   claim terminates
   claim never panics
@@ -75,7 +76,7 @@ fn rank(rivals: [Span], height: Height) -> Int {
 fn upside_down(spans: [Span]) -> List<Span> {
   claim never panics
   claim result == spans.reversed().map(span => flipped(span))
-  claim if are_falling(spans) { are_falling(result) }
+  claim if heights_fall(spans) { heights_fall(result) }
 
   spans.reversed().map(span => flipped(span))
 }
@@ -86,7 +87,7 @@ fn flipped(span: Span) -> Span {
 
 // The claims above use these definitions.
 
-pub spec fn are_falling(spans: [Span]) -> Bool {
+pub spec fn heights_fall(spans: [Span]) -> Bool {
   every j in 0..spans.size {
     every i in 0..j { spans[i].height >= spans[j].height }
   }
@@ -99,8 +100,8 @@ proof fn the_tally_has_those_above(rivals: [Span], by_low: [Span], added: Int, e
   require every rival in by_low[..added] { rival.low > entry.height }
   require every rival in by_low[added..] { rival.low <= entry.height }
 
-  spec ranks = by_low[..added].map(rival => higher(rivals, rival.height))
-  claim ranks.count(rank => rank < higher(rivals, entry.high))
+  spec tallied = by_low[..added].map(rival => higher(rivals, rival.height))
+  claim tallied.count(number => number < higher(rivals, entry.high))
     == rivals.count(rival => rival.is_above(entry))
 
   prove every rival in by_low[..added] {

@@ -3,7 +3,7 @@
 import math
 import ./bound { error_bound }
 import ./circling { Stretch, has_stalled }
-import ./places { Contest, have_scores }
+import ./places { Contest, are_below }
 import ./sums
 import ./flushing { flush, are_flushed }
 import ./transitions { Transitions, leads_to }
@@ -35,7 +35,7 @@ pub fn run(
   proved require restart.size == moves.node_count()
   proved require 0.0 <= settings.damping < 1.0, none_negative(restart), none_negative(start)
   proved require are_flushed(restart), are_flushed(start)
-  proved require if contest is some(watched) { have_scores(watched.candidates, restart) }
+  proved require if contest is some(watched) { are_below(watched.candidates, restart.size) }
 
   claim terminates
   claim never panics except [sums.not_negative, sums.positive, sums.check_total]
