@@ -353,9 +353,10 @@ fn Graph.contest(
   restart: read Map<K, F64>?,
   leave_out: [K],
   among: [K]?,
-  take boosts: List<F64>,
+  take boosts: List<F64>?,
 ) -> Contest fails RankError<K> {
-  proved require length >= 0, are_boosts(boosts), boosts.is_empty() or boosts.size == @nodes.size
+  proved require length >= 0
+  proved require if boosts is some(given) { are_boosts(given) and given.size == @nodes.size }
 
   claim if @accepts(restart, none) { succeeds }
   claim if succeeds {
@@ -369,30 +370,25 @@ fn Graph.contest(
   }
 
   claim if succeeds {
-    (every node in result.candidates {
-      boost_in(result.boosts, node) == boost_in(old boosts, node)
-    })
-      and result.boosts.is_empty()
-        == every node in result.candidates { boost_in(result.boosts, node) == 1.0 }
+    every node in result.candidates { boost_in(result.boosts, node) == boost_in(old boosts, node) }
   }
 
   (visited, allowed) = (@visited(damping, restart), @allowed(leave_out, among))
   Contest(List.filled_by(@nodes.size, node => visited[node] and allowed[node]), length, boosts)
 }
 
-// Returns every node's boost, or an empty list if none were given.
-fn Graph.boosts_by_node(self, boosts: read Map<K, F64>?) -> List<F64> fails BadBoost<K> {
+// Returns every node's boost, or none if no boosts were given.
+fn Graph.boosts_by_node(self, boosts: read Map<K, F64>?) -> List<F64>? fails BadBoost<K> {
   claim succeeds == accepts_boosts(boosts)
   claim if fails BadBoost { key } { not is_boost(boost_for(key, boosts)) }
   claim if succeeds {
-    are_boosts(result)
-      and (result.is_empty() or result.size == @nodes.size)
+    (if result is some(by_node) { are_boosts(by_node) and by_node.size == @nodes.size })
       and every node in 0..@nodes.size {
         boost_in(result, node) == boost_for(@nodes.key_at(node), boosts)
       }
   }
 
-  given = boosts else return []
+  given = try boosts
   var by_node = List.filled(@nodes.size, 1.0)
   for key, boost in given {
     invariant every node in 0..@nodes.size {
@@ -617,14 +613,11 @@ spec fn accepts_boosts<K: Key>(boosts: read Map<K, F64>?) -> Bool {
 
 spec fn boost_for<K: Key>(key: K, boosts: read Map<K, F64>?) -> F64 { boosts?.get(key) else 1.0 }
 
-// Whether each candidate has the boost that was given for its key. If those are all 1, the contest
-// has no boosts at all, and so is the one that a call without any would have.
+// Whether each candidate has the boost that was given for its key.
 spec fn Graph.is_boosted_by(self, contest: Contest, boosts: read Map<K, F64>?) -> Bool {
-  (every node in contest.candidates {
+  every node in contest.candidates {
     node < @nodes.size and boost_in(contest.boosts, node) == boost_for(@nodes.key_at(node), boosts)
-  })
-    and contest.boosts.is_empty()
-      == every node in contest.candidates { boost_in(contest.boosts, node) == 1.0 }
+  }
 }
 
 spec fn is_allowed<K: Key>(key: K, leave_out: [K], among: [K]?) -> Bool {

@@ -1,28 +1,32 @@
 // Picks the candidates with the highest boosted scores, and works out which places each could
 // really hold.
 
-import ./heights { Span, bits_of, is_boost }
+import ./heights { Span, bits_of, height, is_boost }
 import ./sweep { heights_fall }
 
-// The nodes that may be listed, in ascending order, and how many of them are. `boosts` has every
-// node's boost, or is empty if each candidate's is 1.
+// The nodes that may be listed, in ascending order, how many of them are, and every node's boost.
 pub type Contest {
   pub readonly candidates: List<u32>,
   pub readonly length: Size,
-  pub readonly boosts: List<F64>,
+  pub readonly boosts: List<F64>?,
 }
   claim is_ascending(@candidates) and @length <= @candidates.size
   claim @candidates.size <= u32.max_value()
-  claim are_boosts(@boosts) and (@boosts.is_empty() or are_below(@candidates, @boosts.size))
+  claim if @boosts is some(given) { are_boosts(given) and are_below(@candidates, given.size) }
+  // Boosted scores round differently from plain ones. So if every candidate's boost is 1, the
+  // contest has none, and is just the one that a call without boosts would have.
+  claim (@boosts is none) == every node in @candidates { boost_in(@boosts, node) == 1.0 }
 
 pub data Placing { node: u32, best: Int, worst: Int }
 
-// What the nodes are compared by after a pass.
-data Field { scores: [F64], boosts: [F64] }
+// What the nodes are compared by after a pass: their plain scores, or their scores times boosts.
+type Field = plain([F64]) | boosted(Boosted)
 
-pub fn Contest.new(is_candidate: [Bool], length: Int, take boosts: List<F64> = []) -> Contest {
+data Boosted { scores: [F64], boosts: [F64] }
+
+pub fn Contest.new(is_candidate: [Bool], length: Int, take boosts: List<F64>? = none) -> Contest {
   proved require length >= 0, is_candidate.size <= u32.max_value()
-  proved require are_boosts(boosts), boosts.is_empty() or boosts.size == is_candidate.size
+  proved require if boosts is some(given) { are_boosts(given) and given.size == is_candidate.size }
 
   claim result.candidates.map(node => Int(node))
     == range_list(0, is_candidate.size).filter(node => is_candidate[node])
@@ -32,9 +36,6 @@ pub fn Contest.new(is_candidate: [Bool], length: Int, take boosts: List<F64> = [
     boost_in(result.boosts, node) == boost_in(old boosts, node)
   }
 
-  claim result.boosts.is_empty()
-    == every node in result.candidates { boost_in(old boosts, node) == 1.0 }
-
   var candidates = List<u32>()
   for node, may_be_listed in is_candidate {
     invariant candidates.map(other => Int(other))
@@ -43,16 +44,17 @@ pub fn Contest.new(is_candidate: [Bool], length: Int, take boosts: List<F64> = [
     if may_be_listed { candidates.push(u32(node)) }
   }
 
-  // Spans round differently from plain gaps, so boosts that lift no candidate have to be dropped.
-  is_boosted = not boosts.is_empty() and candidates.any(node => boosts[node] != 1.0)
+  is_boosted = boosts is some(given) and candidates.any(node => given[node] != 1.0)
   Contest {
     length: min(length, candidates.size),
     candidates,
-    boosts: if is_boosted { boosts } else { [] },
+    boosts: if is_boosted { boosts } else { none },
   }
 }
 
-fn Contest.field(self, scores: [F64]) -> Field { Field { scores, boosts: @boosts } }
+fn Contest.field(self, scores: [F64]) -> Field {
+  if @boosts is some(boosts) { :boosted(Boosted { scores, boosts }) } else { :plain(scores) }
+}
 
 // Returns the list, with the highest boosted score first.
 pub fn Contest.placings(self, scores: [F64], bound: F64) -> List<Placing> {
@@ -63,7 +65,7 @@ pub fn Contest.placings(self, scores: [F64], bound: F64) -> List<Placing> {
   claim result.size == @length and every placing in result { @candidates.has(placing.node) }
   claim result.map(placing => placing.node) == in_order(@candidates, @field(scores))[..@length]
   claim if are_at_least_zero(scores) and bound >= 0.0 {
-    every placing in result { @is_counted(@field(scores), bound, placing) }
+    every placing in result { is_counted(@candidates, @field(scores), bound, placing) }
   }
 
   claim if are_at_least_zero(scores) {
@@ -74,25 +76,41 @@ pub fn Contest.placings(self, scores: [F64], bound: F64) -> List<Placing> {
   prove are_below(@candidates, field.node_count())
   listed = leaders(@candidates, field, @length)
   proof the_first_are_top(@candidates, in_order(@candidates, field), field, @length)
-  last = listed.last() else return []
-  if not @boosts.is_empty() { return boosted_places(listed, @candidates, field, bound) }
+  if listed.is_empty() { return [] }
+  match field {
+    :plain(_) => plain_places(listed, @candidates, scores, bound)
+    :boosted(boosted) => boosted_places(listed, @candidates, boosted, bound)
+  }
+}
+
+fn plain_places(listed: [u32], candidates: [u32], scores: [F64], bound: F64) -> List<Placing> {
+  proved require not listed.is_empty(), are_below(listed, scores.size)
+  proved require is_in_order(listed, :plain(scores))
+  proved require is_ascending(candidates), are_below(candidates, scores.size)
+
+  claim terminates
+  claim never panics
+  claim result.map(placing => placing.node) == listed
+  claim if is_sound(:plain(scores), bound) {
+    every placing in result { is_counted(candidates, :plain(scores), bound, placing) }
+  }
 
   // Every entry is clearly ahead of the other candidates, so they can't affect its places.
-  prove @candidates.has(last) and last < field.node_count()
-  near = @candidates.filter(node => not field.is_clearly_ahead(last, node, bound))
+  (field, last) = (Field.plain(scores), listed[listed.size - 1])
+  near = candidates.filter(node => not field.is_clearly_ahead(last, node, bound))
   prove is_ascending(near)
   spec kept = near
   rivals = in_order(near, field)
   prove is_in_order(rivals, field) and are_below(rivals, scores.size)
-  prove kept == @candidates.filter(other => not leads(field, bound, last, other))
+  prove kept == candidates.filter(other => not leads(field, bound, last, other))
   prove every node in listed {
-    if are_at_least_zero(scores) and bound >= 0.0 {
-      best_place(rivals, field, bound, node) == best_place(@candidates, field, bound, node)
-        and worst_place(rivals, field, bound, node) == worst_place(@candidates, field, bound, node)
+    if is_sound(field, bound) {
+      best_place(rivals, field, bound, node) == best_place(candidates, field, bound, node)
+        and worst_place(rivals, field, bound, node) == worst_place(candidates, field, bound, node)
     }
   } by {
     prove score_at(field, node) >= score_at(field, last)
-    only_rivals_count(@candidates, kept, rivals, field, bound, last, node)
+    only_rivals_count(candidates, kept, rivals, field, bound, last, node)
   }
 
   listed.map(node => place(node, rivals, field, bound))
@@ -100,18 +118,15 @@ pub fn Contest.placings(self, scores: [F64], bound: F64) -> List<Placing> {
 
 // With no boosts, the rivals that are clearly ahead of a node come first, and those behind it last.
 fn place(node: u32, rivals: [u32], field: Field, bound: F64) -> Placing {
-  proved require field.boosts.is_empty()
-  proved require node < field.scores.size,
+  proved require field is :plain(_)
+  proved require node < field.node_count(),
     are_below(rivals, field.node_count()),
     is_in_order(rivals, field)
 
   claim terminates
   claim never panics
   claim result.node == node
-  claim if are_at_least_zero(field.scores) {
-    result.best == best_place(rivals, field, bound, node)
-      and result.worst == worst_place(rivals, field, bound, node)
-  }
+  claim if are_at_least_zero(field.scores()) { is_counted(rivals, field, bound, result) }
 
   proof leads_are_partitioned(rivals, field, bound, node)
   ahead = rivals.partition_point(rival => field.is_clearly_ahead(rival, node, bound))
@@ -120,36 +135,34 @@ fn place(node: u32, rivals: [u32], field: Field, bound: F64) -> Placing {
 }
 
 // With boosts they can be anywhere, so it takes a sweep to count them.
-fn boosted_places(listed: [u32], candidates: [u32], field: Field, bound: F64) -> List<Placing> {
-  proved require not field.boosts.is_empty(), are_boosts(field.boosts)
+fn boosted_places(listed: [u32], candidates: [u32], boosted: Boosted, bound: F64) -> List<Placing> {
+  proved require are_boosts(boosted.boosts)
   proved require not listed.is_empty(),
-    are_below(listed, field.node_count()),
-    is_in_order(listed, field)
+    are_below(listed, boosted.node_count()),
+    is_in_order(listed, :boosted(boosted))
   proved require is_ascending(candidates),
-    are_below(candidates, field.node_count()),
+    are_below(candidates, boosted.node_count()),
     candidates.size <= u32.max_value()
 
   claim terminates
   claim never panics
   claim result.map(placing => placing.node) == listed
-  claim if is_sound(field, bound) {
-    every placing in result {
-      placing.best == best_place(candidates, field, bound, placing.node)
-        and placing.worst == worst_place(candidates, field, bound, placing.node)
-    }
+  claim if is_sound(:boosted(boosted), bound) {
+    every placing in result { is_counted(candidates, :boosted(boosted), bound, placing) }
   }
 
-  entries = field.spans(listed, bound)
+  field = Field.boosted(boosted)
+  entries = boosted.spans(listed, bound)
 
   // Every entry is above the other candidates, so they can't affect its places.
   weakest = weakest_of(entries)
-  prove every node in candidates { field.span(node, bound) == span_at(field, bound, node) }
-  near = candidates.filter(node => not weakest.is_above(field.span(node, bound)))
+  prove every node in candidates { boosted.span(node, bound) == span_at(boosted, bound, node) }
+  near = candidates.filter(node => not weakest.is_above(boosted.span(node, bound)))
   prove is_ascending(near)
   spec kept = near
-  prove kept == candidates.filter(other => not weakest.is_above(span_at(field, bound, other)))
+  prove kept == candidates.filter(other => not weakest.is_above(span_at(boosted, bound, other)))
   order = in_order(near, field)
-  rivals = field.spans(order, bound)
+  rivals = boosted.spans(order, bound)
   prove every at, node in listed {
     if is_sound(field, bound) {
       1 + rivals.count(rival => rival.is_above(entries[at]))
@@ -158,7 +171,7 @@ fn boosted_places(listed: [u32], candidates: [u32], field: Field, bound: F64) ->
           == worst_place(candidates, field, bound, node)
     }
   } by {
-    only_near_spans_count(candidates, kept, order, field, bound, weakest, node)
+    only_near_spans_count(candidates, kept, order, boosted, bound, weakest, node)
   }
 
   (above, below) = (sweep.count_above(entries, rivals), sweep.count_below(entries, rivals))
@@ -212,55 +225,66 @@ pub fn Contest.is_settled(self, scores: [F64], bound: F64) -> Bool {
   }
 
   prove if is_sound(field, bound) and @length > 0 {
-    (if field.boosts.is_empty() { leads_the_rest(order, field, bound, @length - 1) })
-      and leads_the_rest(order, field, bound, @length - 1) == every node in @candidates {
-        standing_at(field, node) >= standing_at(field, order[@length - 1])
-          or leads(field, bound, order[@length - 1], node)
-      }
+    (if field is :plain(_) { leads_the_rest(order, field, bound, @length - 1) })
+      and leads_the_rest(order, field, bound, @length - 1)
+        == leads_all_lower(@candidates, field, bound, order[@length - 1])
   } by {
     the_last_decides(@candidates, order, field, bound, @length - 1)
   }
 
-  // With no boosts, none of the rest is closer than the first of them. With boosts, one from far
-  // down may be, since its error is multiplied too.
-  if @boosts.is_empty() or @length == 0 { return true }
-  last = field.span(front[@length - 1], bound)
-  @candidates.all(node => {
-    rival = field.span(node, bound)
-    rival.height >= last.height or last.is_above(rival)
+  if @length == 0 { return true }
+  match field {
+    // None of the rest is closer than the first of them.
+    :plain(_) => true
+    // One from far down may be closer, since its error is multiplied too.
+    :boosted(boosted) => is_above_all_lower(front[@length - 1], @candidates, boosted, bound)
+  }
+}
+
+fn is_above_all_lower(node: u32, candidates: [u32], boosted: Boosted, bound: F64) -> Bool {
+  proved require node < boosted.node_count(), are_below(candidates, boosted.node_count())
+
+  claim terminates
+  claim never panics
+  claim result == leads_all_lower(candidates, :boosted(boosted), bound, node)
+
+  span = boosted.span(node, bound)
+  candidates.all(other => {
+    rival = boosted.span(other, bound)
+    rival.height >= span.height or span.is_above(rival)
   })
 }
 
 // Returns what the nodes are sorted by. That's a plain score's bits, or a boosted score's height.
 inline fn Field.standing(self, node: u32) -> Int {
-  if @boosts.is_empty() {
-    bits_of(@scores[node])
-  } else {
-    heights.height(@scores[node], @boosts[node])
+  match self {
+    :plain(scores) => bits_of(scores[node])
+    :boosted(Boosted { scores, boosts }) => height(scores[node], boosts[node])
   }
 }
 
-fn Field.span(self, node: u32, bound: F64) -> Span {
+inline fn Field.is_clearly_ahead(self, node: u32, other: u32, bound: F64) -> Bool {
+  match self {
+    // The bound is on the total of all the errors, so it covers both scores at once. Rounding can't
+    // lift a gap above the bound, which is a float itself.
+    :plain(scores) => scores[node] - scores[other] > bound
+    :boosted(boosted) => boosted.span(node, bound).is_above(boosted.span(other, bound))
+  }
+}
+
+fn Boosted.span(self, node: u32, bound: F64) -> Span {
   claim result == span_at(self, bound, node)
 
   Span(@scores[node], @boosts[node], bound)
 }
 
-fn Field.spans(self, nodes: [u32], bound: F64) -> List<Span> {
-  proved require not @boosts.is_empty(), are_below(nodes, @node_count()), is_in_order(nodes, self)
+fn Boosted.spans(self, nodes: [u32], bound: F64) -> List<Span> {
+  proved require are_below(nodes, @node_count()), is_in_order(nodes, :boosted(self))
 
   claim never panics
   claim result == nodes.map(node => span_at(self, bound, node)) and heights_fall(result)
 
   nodes.map(node => @span(node, bound))
-}
-
-inline fn Field.is_clearly_ahead(self, node: u32, other: u32, bound: F64) -> Bool {
-  if not @boosts.is_empty() { return @span(node, bound).is_above(@span(other, bound)) }
-
-  // The bound is on the total of all the errors, so it covers both scores at once. Rounding can't
-  // lift a gap above the bound, which is a float itself.
-  @scores[node] - @scores[other] > bound
 }
 
 // This is a prime, so that a sample is unlikely to keep step with a pattern in the nodes.
@@ -348,10 +372,22 @@ pub spec fn are_below(nodes: [u32], limit: Int) -> Bool {
   every node in nodes { node < limit }
 }
 
-// The nodes below this have a score, and a boost if there are boosts.
-spec fn Field.node_count(self) -> Int {
-  if @boosts.is_empty() { @scores.size } else { min(@scores.size, @boosts.size) }
+spec fn Field.scores(self) -> [F64] {
+  match self {
+    :plain(scores) => scores
+    :boosted(boosted) => boosted.scores
+  }
 }
+
+// The nodes below this can be compared.
+spec fn Field.node_count(self) -> Int {
+  match self {
+    :plain(scores) => scores.size
+    :boosted(boosted) => boosted.node_count()
+  }
+}
+
+spec fn Boosted.node_count(self) -> Int { min(@scores.size, @boosts.size) }
 
 // Unlike `weights.none_negative`, this rules out a NaN too.
 pub spec fn are_at_least_zero(scores: [F64]) -> Bool {
@@ -363,26 +399,28 @@ pub spec fn are_boosts(boosts: [F64]) -> Bool {
 }
 
 spec fn is_sound(field: Field, bound: F64) -> Bool {
-  are_at_least_zero(field.scores) and are_boosts(field.boosts) and bound >= 0.0
+  are_at_least_zero(field.scores())
+    and bound >= 0.0
+    and if field is :boosted(boosted) { are_boosts(boosted.boosts) }
 }
 
-spec fn score_at(field: Field, node: Int) -> F64 { field.scores.get(node) else 0.0 }
+spec fn score_at(field: Field, node: Int) -> F64 { field.scores().get(node) else 0.0 }
 
-pub spec fn boost_in(boosts: [F64], node: Int) -> F64 { boosts.get(node) else 1.0 }
-
-spec fn boost_at(field: Field, node: Int) -> F64 { boost_in(field.boosts, node) }
+pub spec fn boost_in(boosts: [F64]?, node: Int) -> F64 { boosts?.get(node) else 1.0 }
 
 spec fn standing_at(field: Field, node: Int) -> Int {
   opaque
 
   claim Int.min_value() < result <= Int.max_value()
 
-  if field.boosts.is_empty() { return bits_of(score_at(field, node)) }
-  heights.height(score_at(field, node), boost_at(field, node))
+  match field {
+    :plain(_) => bits_of(score_at(field, node))
+    :boosted(boosted) => height(score_at(field, node), boost_in(boosted.boosts, node))
+  }
 }
 
-spec fn span_at(field: Field, bound: F64, node: Int) -> Span {
-  Span(score_at(field, node), boost_at(field, node), bound)
+spec fn span_at(boosted: Boosted, bound: F64, node: Int) -> Span {
+  Span(boosted.scores.get(node) else 0.0, boost_in(boosted.boosts, node), bound)
 }
 
 spec fn precedes(field: Field, a: u32, b: u32) -> Bool {
@@ -391,8 +429,13 @@ spec fn precedes(field: Field, a: u32, b: u32) -> Bool {
 }
 
 spec fn outranks(field: Field, a: u32, b: u32) -> Bool {
-  if not field.boosts.is_empty() { return precedes(field, a, b) }
-  score_at(field, a) > score_at(field, b) or (score_at(field, a) == score_at(field, b) and a < b)
+  match field {
+    :plain(_) => {
+      score_at(field, a) > score_at(field, b)
+        or (score_at(field, a) == score_at(field, b) and a < b)
+    }
+    :boosted(_) => precedes(field, a, b)
+  }
 }
 
 // Each listed node outranks the later ones, and all the nodes that aren't listed.
@@ -405,8 +448,10 @@ spec fn is_top(listed: [u32], nodes: [u32], field: Field) -> Bool {
 
 spec fn leads(field: Field, bound: F64, a: u32, b: u32) -> Bool {
   opaque
-  if field.boosts.is_empty() { return score_at(field, a) - score_at(field, b) > bound }
-  span_at(field, bound, a).is_above(span_at(field, bound, b))
+  match field {
+    :plain(_) => score_at(field, a) - score_at(field, b) > bound
+    :boosted(boosted) => span_at(boosted, bound, a).is_above(span_at(boosted, bound, b))
+  }
 }
 
 spec fn best_place(nodes: [u32], field: Field, bound: F64, node: u32) -> Int {
@@ -417,9 +462,9 @@ spec fn worst_place(nodes: [u32], field: Field, bound: F64, node: u32) -> Int {
   nodes.count(other => not leads(field, bound, node, other))
 }
 
-spec fn Contest.is_counted(self, field: Field, bound: F64, placing: Placing) -> Bool {
-  placing.best == best_place(@candidates, field, bound, placing.node)
-    and placing.worst == worst_place(@candidates, field, bound, placing.node)
+spec fn is_counted(nodes: [u32], field: Field, bound: F64, placing: Placing) -> Bool {
+  placing.best == best_place(nodes, field, bound, placing.node)
+    and placing.worst == worst_place(nodes, field, bound, placing.node)
 }
 
 spec fn is_sure(nodes: [u32], field: Field, bound: F64, node: u32) -> Bool {
@@ -429,6 +474,12 @@ spec fn is_sure(nodes: [u32], field: Field, bound: F64, node: u32) -> Bool {
 spec fn leads_the_rest(order: [u32], field: Field, bound: F64, at: Int) -> Bool {
   0 <= at < order.size
     and every later in at + 1..order.size { leads(field, bound, order[at], order[later]) }
+}
+
+spec fn leads_all_lower(nodes: [u32], field: Field, bound: F64, node: u32) -> Bool {
+  every other in nodes {
+    standing_at(field, other) >= standing_at(field, node) or leads(field, bound, node, other)
+  }
 }
 
 spec fn stands_clear(order: [u32], field: Field, bound: F64, length: Int) -> Bool {
@@ -491,9 +542,7 @@ proof fn only_rivals_count(
   last: u32,
   node: u32,
 ) {
-  require is_sound(field, bound),
-    field.boosts.is_empty(),
-    score_at(field, node) >= score_at(field, last)
+  require is_sound(field, bound), field is :plain(_), score_at(field, node) >= score_at(field, last)
   require near == nodes.filter(other => not leads(field, bound, last, other)),
     is_permutation(rivals, near)
 
@@ -511,25 +560,26 @@ proof fn only_near_spans_count(
   nodes: [u32],
   near: [u32],
   rivals: [u32],
-  field: Field,
+  boosted: Boosted,
   bound: F64,
   weakest: Span,
   node: u32,
 ) {
-  require is_sound(field, bound), not field.boosts.is_empty()
-  require weakest.low <= span_at(field, bound, node).low,
-    weakest.height <= span_at(field, bound, node).height
-  require near == nodes.filter(other => not weakest.is_above(span_at(field, bound, other))),
+  require is_sound(:boosted(boosted), bound)
+  require weakest.low <= span_at(boosted, bound, node).low,
+    weakest.height <= span_at(boosted, bound, node).height
+  require near == nodes.filter(other => not weakest.is_above(span_at(boosted, bound, other))),
     is_permutation(rivals, near)
 
-  spec entry = span_at(field, bound, node)
-  spec spans = rivals.map(other => span_at(field, bound, other))
+  spec field = Field.boosted(boosted)
+  spec entry = span_at(boosted, bound, node)
+  spec spans = rivals.map(other => span_at(boosted, bound, other))
   claim 1 + spans.count(rival => rival.is_above(entry)) == best_place(nodes, field, bound, node)
   claim spans.size - spans.count(rival => entry.is_above(rival))
     == worst_place(nodes, field, bound, node)
 
   prove every other in nodes {
-    if weakest.is_above(span_at(field, bound, other)) {
+    if weakest.is_above(span_at(boosted, bound, other)) {
       leads(field, bound, node, other) and not leads(field, bound, other, node)
     }
   } by {
@@ -551,13 +601,13 @@ proof fn leads_carry_on(field: Field, bound: F64, a: u32, b: u32, c: u32) {
   require is_sound(field, bound), leads(field, bound, a, b)
 
   claim if leads(field, bound, b, c) { leads(field, bound, a, c) }
-  claim if field.boosts.is_empty() and standing_at(field, b) >= standing_at(field, c) {
+  claim if field is :plain(_) and standing_at(field, b) >= standing_at(field, c) {
     leads(field, bound, a, c)
   }
 
   a_leader_stands_higher(field, bound, a, b)
   a_leader_stands_higher(field, bound, b, c)
-  if field.boosts.is_empty() and standing_at(field, b) >= standing_at(field, c) {
+  if field is :plain(_) and standing_at(field, b) >= standing_at(field, c) {
     prove score_at(field, b) >= score_at(field, c)
   }
 }
@@ -630,11 +680,8 @@ proof fn the_last_decides(nodes: [u32], order: [u32], field: Field, bound: F64, 
   require is_permutation(order, nodes), is_in_order(order, field)
   require at + 1 == order.size or leads(field, bound, order[at], order[at + 1])
 
-  claim if field.boosts.is_empty() { leads_the_rest(order, field, bound, at) }
-  claim leads_the_rest(order, field, bound, at) == every node in nodes {
-    standing_at(field, node) >= standing_at(field, order[at])
-      or leads(field, bound, order[at], node)
-  }
+  claim if field is :plain(_) { leads_the_rest(order, field, bound, at) }
+  claim leads_the_rest(order, field, bound, at) == leads_all_lower(nodes, field, bound, order[at])
 
   if at + 1 < order.size {
     a_leader_stands_higher(field, bound, order[at], order[at + 1])
@@ -643,7 +690,7 @@ proof fn the_last_decides(nodes: [u32], order: [u32], field: Field, bound: F64, 
   prove every later in at + 1..order.size {
     nodes.has(order[later])
       and standing_at(field, order[later]) < standing_at(field, order[at])
-      and if field.boosts.is_empty() { leads(field, bound, order[at], order[later]) }
+      and if field is :plain(_) { leads(field, bound, order[at], order[later]) }
   } by {
     leads_carry_on(field, bound, order[at], order[at + 1], order[later])
   }
@@ -652,21 +699,21 @@ proof fn the_last_decides(nodes: [u32], order: [u32], field: Field, bound: F64, 
 proof fn the_first_are_top(nodes: [u32], order: [u32], field: Field, length: Int) {
   require is_permutation(order, nodes), is_in_order(order, field), 0 <= length <= order.size
 
-  claim if are_at_least_zero(field.scores) { is_top(order[..length], nodes, field) }
+  claim if are_at_least_zero(field.scores()) { is_top(order[..length], nodes, field) }
 }
 
 proof fn leads_are_partitioned(order: [u32], field: Field, bound: F64, node: u32) {
-  require is_in_order(order, field), field.boosts.is_empty()
+  require is_in_order(order, field), field is :plain(_)
 
-  claim if are_at_least_zero(field.scores) {
+  claim if are_at_least_zero(field.scores()) {
     order.is_partitioned(other => leads(field, bound, other, node))
   }
 
-  claim if are_at_least_zero(field.scores) {
+  claim if are_at_least_zero(field.scores()) {
     order.is_partitioned(other => not leads(field, bound, node, other))
   }
 
-  if are_at_least_zero(field.scores) { prove scores_fall(order, field) }
+  if are_at_least_zero(field.scores()) { prove scores_fall(order, field) }
 }
 
 pub proof fn settled_means_sure(contest: Contest, scores: [F64], bound: F64, list: [Placing]) {

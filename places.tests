@@ -75,7 +75,8 @@ test "a large boost on the list may fall behind nodes that the other entries are
 
 test "boosts that lift no candidate don't change how a gap is rounded" {
   (scores, bound) = ([0.5, 0.25, 0.25], (0.25).nextafter(0.0))
-  contest = Contest([true, true, false], 2, each([], [1.0, 1.0, 1.0], [1.0, 1.0, 9.0]))
+  boosts: List<F64>? = each(none, [1.0, 1.0, 1.0], [1.0, 1.0, 9.0])
+  contest = Contest([true, true, false], 2, boosts)
   expect contest.placings(scores, bound) == [placed(0, 1, 1), placed(1, 2, 2)]
   expect contest.is_settled(scores, bound)
 }
