@@ -6,10 +6,12 @@
 
 pub module
 
-import ./heights { is_boost }
-import ./places { Contest, Placing, are_boosts, are_at_least_zero, boost_in, are_below }
-import ./sums
 import ./flushing { are_flushed }
+import ./places/contest {
+  Contest, Placing, are_at_least_zero, are_below, are_boosts, boost_in, settled_means_sure,
+}
+import ./places/heights { is_boost }
+import ./sums
 import ./transitions { Link, Transitions, is_reachable, leads_to }
 import ./walk
 import ./weights { is_weight, none_negative, normalize }
@@ -414,7 +416,7 @@ fn Graph.entries(self, contest: Contest, found: walk.Run) -> List<Entry<K>> {
   }
 
   placings = contest.placings(found.scores, found.error_bound)
-  proof places.settled_means_sure(contest, found.scores, found.error_bound, placings)
+  proof settled_means_sure(contest, found.scores, found.error_bound, placings)
   entries = placings.map(placing => Entry {
     key: copy @nodes.key_at(placing.node),
     score: found.scores[placing.node],

@@ -1,8 +1,8 @@
 // The links between numbered nodes, arranged so that a pass can read them in order.
 
 import math
-import ./sums
 import ./flushing { are_flushed }
+import ./sums
 import ./weights { none_negative, normalize }
 
 // A plain sum of n terms can be off by n roundings, so a node with millions of incoming links would

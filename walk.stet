@@ -3,9 +3,9 @@
 import math
 import ./bound { error_bound }
 import ./circling { Stretch, has_stalled }
-import ./places { Contest, are_below }
+import ./flushing { are_flushed, flush }
+import ./places/contest { Contest, are_below }
 import ./sums
-import ./flushing { flush, are_flushed }
 import ./transitions { Transitions, leads_to }
 import ./weights { none_negative }
 

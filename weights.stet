@@ -1,8 +1,8 @@
 // Turns weights into probabilities. Links, restarts and warm starts all go through here.
 
 import math
+import ./flushing { are_flushed, flush }
 import ./sums
-import ./flushing { flush, are_flushed }
 
 pub fn is_weight(x: F64) -> Bool {
   claim result == (0.0 <= x <= F64.max_value())

@@ -58,7 +58,7 @@ done
 # All that boosts change in a pass is asking whether the list is settled. That's counted alone, as
 # the sweep's work varies from pass to pass, and so wouldn't cancel out. Boosted scores are further
 # apart than plain ones, and the sort's work for each item only levels off at 32,000 of them.
-file=places.tests
+file=places/contest.tests
 for answer in settled in_doubt; do
   for length in 10 1000000; do
     small_first=$(work ask_boosted $answer $length 32000 1)

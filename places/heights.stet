@@ -1,6 +1,6 @@
 // Compares boosted scores, which may be too small for a float, and says when one is surely higher.
 
-import ./flushing { is_under_flush_limit, products_rise }
+import ../flushing { is_under_flush_limit, products_rise }
 
 // Stands for a boosted score. Only the order of heights means anything.
 pub type Height = Int where it > Int.min_value()
