@@ -7,9 +7,8 @@
 pub module
 
 import ./flushing { are_flushed }
-import ./places/contest {
-  Contest, Placing, are_at_least_zero, are_below, are_boosts, boost_in, settled_means_sure,
-}
+import ./places/comparing { Placing, are_at_least_zero, are_below, are_boosts, boost_in }
+import ./places/contest { Contest, settled_means_sure }
 import ./places/heights { is_boost }
 import ./sums
 import ./transitions { Link, Transitions, is_reachable, leads_to }

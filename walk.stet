@@ -4,7 +4,8 @@ import math
 import ./bound { error_bound }
 import ./circling { Stretch, has_stalled }
 import ./flushing { are_flushed, flush }
-import ./places/contest { Contest, are_below }
+import ./places/comparing { are_below }
+import ./places/contest { Contest }
 import ./sums
 import ./transitions { Transitions, leads_to }
 import ./weights { none_negative }

@@ -1,7 +1,12 @@
 // Picks the candidates with the highest boosted scores, and works out which places each could
 // really hold.
 
-import ./heights { Span, bits_of, height, is_boost }
+import ./comparing {
+  Boosted, Field, Placing, a_leader_stands_higher, are_at_least_zero, are_below, are_boosts,
+  best_place, boost_in, is_counted, is_sound, leads, score_at, span_at, standing_at, worst_place,
+}
+import ./heights { Span }
+import ./leaders { in_order, is_ascending, is_in_order, is_top, leaders, the_first_are_top }
 import ./sweep { heights_fall }
 
 // The nodes that may be listed, in ascending order, how many of them are, and every node's boost.
@@ -16,13 +21,6 @@ pub type Contest {
   // Boosted scores round differently from plain ones. So if every candidate's boost is 1, the
   // contest has none, and is just the one that a call without boosts would have.
   claim (@boosts is none) == every node in @candidates { boost_in(@boosts, node) == 1.0 }
-
-pub data Placing { node: u32, best: Int, worst: Int }
-
-// What the nodes are compared by after a pass: their plain scores, or their scores times boosts.
-type Field = plain([F64]) | boosted(Boosted)
-
-data Boosted { scores: [F64], boosts: [F64] }
 
 pub fn Contest.new(is_candidate: [Bool], length: Int, take boosts: List<F64>? = none) -> Contest {
   proved require length >= 0, is_candidate.size <= u32.max_value()
@@ -152,7 +150,7 @@ fn boosted_places(listed: [u32], candidates: [u32], boosted: Boosted, bound: F64
   }
 
   field = Field.boosted(boosted)
-  entries = boosted.spans(listed, bound)
+  entries = spans_of(listed, boosted, bound)
 
   // Every entry is above the other candidates, so they can't affect its places.
   weakest = weakest_of(entries)
@@ -162,7 +160,7 @@ fn boosted_places(listed: [u32], candidates: [u32], boosted: Boosted, bound: F64
   spec kept = near
   prove kept == candidates.filter(other => not weakest.is_above(span_at(boosted, bound, other)))
   order = in_order(near, field)
-  rivals = boosted.spans(order, bound)
+  rivals = spans_of(order, boosted, bound)
   prove every at, node in listed {
     if is_sound(field, bound) {
       1 + rivals.count(rival => rival.is_above(entries[at]))
@@ -255,217 +253,16 @@ fn is_above_all_lower(node: u32, candidates: [u32], boosted: Boosted, bound: F64
   })
 }
 
-// Returns what the nodes are sorted by. That's a plain score's bits, or a boosted score's height.
-inline fn Field.standing(self, node: u32) -> Int {
-  match self {
-    :plain(scores) => bits_of(scores[node])
-    :boosted(Boosted { scores, boosts }) => height(scores[node], boosts[node])
-  }
-}
-
-inline fn Field.is_clearly_ahead(self, node: u32, other: u32, bound: F64) -> Bool {
-  match self {
-    // The bound is on the total of all the errors, so it covers both scores at once. Rounding can't
-    // lift a gap above the bound, which is a float itself.
-    :plain(scores) => scores[node] - scores[other] > bound
-    :boosted(boosted) => boosted.span(node, bound).is_above(boosted.span(other, bound))
-  }
-}
-
-fn Boosted.span(self, node: u32, bound: F64) -> Span {
-  claim result == span_at(self, bound, node)
-
-  Span(@scores[node], @boosts[node], bound)
-}
-
-fn Boosted.spans(self, nodes: [u32], bound: F64) -> List<Span> {
-  proved require are_below(nodes, @node_count()), is_in_order(nodes, :boosted(self))
+fn spans_of(nodes: [u32], boosted: Boosted, bound: F64) -> List<Span> {
+  proved require are_below(nodes, boosted.node_count()), is_in_order(nodes, :boosted(boosted))
 
   claim never panics
-  claim result == nodes.map(node => span_at(self, bound, node)) and heights_fall(result)
+  claim result == nodes.map(node => span_at(boosted, bound, node)) and heights_fall(result)
 
-  nodes.map(node => @span(node, bound))
-}
-
-// This is a prime, so that a sample is unlikely to keep step with a pattern in the nodes.
-const sample_spacing = 61
-
-// Returns the first `count` nodes of `in_order`, or all if there are fewer. It runs after every
-// pass, so it only sorts a sample, and then the nodes that beat the sample's own first `count`.
-fn leaders(nodes: [u32], field: Field, count: Int) -> List<u32> {
-  proved require count >= 0, is_ascending(nodes), are_below(nodes, field.node_count())
-
-  claim terminates
-  claim never panics
-  claim result == in_order(nodes, field)[..min(count, nodes.size)]
-
-  prove every node in nodes { field.standing(node) == standing_at(field, node) }
-  cutoff = cutoff_for(nodes, field, count)
-  spec order = in_order(nodes, field)
-  prove order.size == nodes.size
-  above = nodes.filter(node => field.standing(node) > cutoff)
-  prove above == nodes.filter(node => standing_at(field, node) > cutoff)
-  var found = in_order(above, field)
-  prove found.size == nodes.count(node => standing_at(field, node) > cutoff)
-  prove is_front(found, nodes, field, cutoff + 1)
-  proof front_comes_first(found, nodes, order, field, cutoff + 1)
-  if found.size < count {
-    level = nodes.filter(node => field.standing(node) == cutoff)
-    prove level == nodes.filter(node => standing_at(field, node) == cutoff)
-    prove is_ascending(level)
-    prove level.size == nodes.count(node => standing_at(field, node) == cutoff)
-    prove found.size + level.size == nodes.count(node => standing_at(field, node) >= cutoff)
-    found += level
-    prove is_front(found, nodes, field, cutoff)
-    proof front_comes_first(found, nodes, order, field, cutoff)
-  }
-
-  found.truncate(count)
-  found
-}
-
-// Returns a standing that at least `count` of the nodes reach, or else all of them.
-fn cutoff_for(nodes: [u32], field: Field, count: Int) -> Int {
-  proved require count >= 0, are_below(nodes, field.node_count())
-
-  claim terminates
-  claim never panics
-  claim nodes.count(node => standing_at(field, node) >= result) >= min(count, nodes.size)
-
-  sample = List.filled_by(nodes.size / sample_spacing, at => nodes[at * sample_spacing])
-  spec drawn = sample
-  order = in_order(sample, field)
-  marker = order.get(count) else return -Int.max_value()
-  cutoff = field.standing(marker)
-  prove order.count(node => standing_at(field, node) >= cutoff) >= count
-  proof a_sample_counts_no_more(nodes, drawn, field, cutoff)
-  cutoff
-}
-
-// Sorts by standing, highest first, and equal ones keep their order. Unlike a sort that compares,
-// `sort_by_int` takes linear time, so a pass is linear however long the list is.
-fn in_order(take nodes: List<u32>, field: Field) -> List<u32> {
-  proved require are_below(nodes, field.node_count())
-
-  claim terminates
-  claim never panics
-  claim is_permutation(result, old nodes)
-    and result.size == old nodes.size
-    and are_below(result, field.node_count())
-  claim result.sorted((a, b) => standing_at(field, a) > standing_at(field, b))
-  claim if is_ascending(old nodes) { is_in_order(result, field) }
-
-  var order = take nodes
-  order.sort_by_int(node => -field.standing(node))
-  order
+  nodes.map(node => boosted.span(node, bound))
 }
 
 // The claims above use these definitions.
-
-spec fn is_ascending(nodes: [u32]) -> Bool {
-  every j in 0..nodes.size {
-    every i in 0..j { nodes[i] < nodes[j] }
-  }
-}
-
-pub spec fn are_below(nodes: [u32], limit: Int) -> Bool {
-  every node in nodes { node < limit }
-}
-
-spec fn Field.scores(self) -> [F64] {
-  match self {
-    :plain(scores) => scores
-    :boosted(boosted) => boosted.scores
-  }
-}
-
-// The nodes below this can be compared.
-spec fn Field.node_count(self) -> Int {
-  match self {
-    :plain(scores) => scores.size
-    :boosted(boosted) => boosted.node_count()
-  }
-}
-
-spec fn Boosted.node_count(self) -> Int { min(@scores.size, @boosts.size) }
-
-// Unlike `weights.none_negative`, this rules out a NaN too.
-pub spec fn are_at_least_zero(scores: [F64]) -> Bool {
-  every score in scores { score >= 0.0 }
-}
-
-pub spec fn are_boosts(boosts: [F64]) -> Bool {
-  every boost in boosts { is_boost(boost) }
-}
-
-spec fn is_sound(field: Field, bound: F64) -> Bool {
-  are_at_least_zero(field.scores())
-    and bound >= 0.0
-    and if field is :boosted(boosted) { are_boosts(boosted.boosts) }
-}
-
-spec fn score_at(field: Field, node: Int) -> F64 { field.scores().get(node) else 0.0 }
-
-pub spec fn boost_in(boosts: [F64]?, node: Int) -> F64 { boosts?.get(node) else 1.0 }
-
-spec fn standing_at(field: Field, node: Int) -> Int {
-  opaque
-
-  claim Int.min_value() < result <= Int.max_value()
-
-  match field {
-    :plain(_) => bits_of(score_at(field, node))
-    :boosted(boosted) => height(score_at(field, node), boost_in(boosted.boosts, node))
-  }
-}
-
-spec fn span_at(boosted: Boosted, bound: F64, node: Int) -> Span {
-  Span(boosted.scores.get(node) else 0.0, boost_in(boosted.boosts, node), bound)
-}
-
-spec fn precedes(field: Field, a: u32, b: u32) -> Bool {
-  standing_at(field, a) > standing_at(field, b)
-    or (standing_at(field, a) == standing_at(field, b) and a < b)
-}
-
-spec fn outranks(field: Field, a: u32, b: u32) -> Bool {
-  match field {
-    :plain(_) => {
-      score_at(field, a) > score_at(field, b)
-        or (score_at(field, a) == score_at(field, b) and a < b)
-    }
-    :boosted(_) => precedes(field, a, b)
-  }
-}
-
-// Each listed node outranks the later ones, and all the nodes that aren't listed.
-spec fn is_top(listed: [u32], nodes: [u32], field: Field) -> Bool {
-  every at, node in listed {
-    (every later in at + 1..listed.size { outranks(field, node, listed[later]) })
-      and every other in nodes { listed.has(other) or outranks(field, node, other) }
-  }
-}
-
-spec fn leads(field: Field, bound: F64, a: u32, b: u32) -> Bool {
-  opaque
-  match field {
-    :plain(_) => score_at(field, a) - score_at(field, b) > bound
-    :boosted(boosted) => span_at(boosted, bound, a).is_above(span_at(boosted, bound, b))
-  }
-}
-
-spec fn best_place(nodes: [u32], field: Field, bound: F64, node: u32) -> Int {
-  1 + nodes.count(other => leads(field, bound, other, node))
-}
-
-spec fn worst_place(nodes: [u32], field: Field, bound: F64, node: u32) -> Int {
-  nodes.count(other => not leads(field, bound, node, other))
-}
-
-spec fn is_counted(nodes: [u32], field: Field, bound: F64, placing: Placing) -> Bool {
-  placing.best == best_place(nodes, field, bound, placing.node)
-    and placing.worst == worst_place(nodes, field, bound, placing.node)
-}
 
 spec fn is_sure(nodes: [u32], field: Field, bound: F64, node: u32) -> Bool {
   best_place(nodes, field, bound, node) == worst_place(nodes, field, bound, node)
@@ -490,46 +287,6 @@ spec fn stands_clear(order: [u32], field: Field, bound: F64, length: Int) -> Boo
 spec fn scores_fall(nodes: [u32], field: Field) -> Bool {
   every j in 0..nodes.size {
     every i in 0..j { score_at(field, nodes[i]) >= score_at(field, nodes[j]) }
-  }
-}
-
-spec fn is_in_order(nodes: [u32], field: Field) -> Bool {
-  every j in 0..nodes.size {
-    every i in 0..j { precedes(field, nodes[i], nodes[j]) }
-  }
-}
-
-// These are just the nodes that reach the cutoff, in order.
-spec fn is_front(front: [u32], nodes: [u32], field: Field, cutoff: Int) -> Bool {
-  is_in_order(front, field)
-    and (every node in front { nodes.has(node) and standing_at(field, node) >= cutoff })
-    and every node in nodes {
-      if standing_at(field, node) >= cutoff { front.has(node) }
-    }
-}
-
-proof fn front_comes_first(front: [u32], nodes: [u32], order: [u32], field: Field, cutoff: Int) {
-  require is_front(front, nodes, field, cutoff),
-    is_in_order(order, field),
-    is_permutation(order, nodes)
-
-  claim front.is_prefix_of(order)
-
-  end = order.find_where(node => standing_at(field, node) < cutoff) else order.size
-  same_members_sorted(front, order[..end], (a, b) => precedes(field, a, b))
-}
-
-proof fn a_sample_counts_no_more(nodes: [u32], sample: [u32], field: Field, cutoff: Int) {
-  require sample.size * sample_spacing <= nodes.size
-  require every at, node in sample { node == nodes[at * sample_spacing] }
-
-  claim sample.count(node => standing_at(field, node) >= cutoff)
-    <= nodes.count(node => standing_at(field, node) >= cutoff)
-  decreases sample.size
-
-  if sample.size > 0 {
-    last = sample.size - 1
-    a_sample_counts_no_more(nodes[..last * sample_spacing], sample[..last], field, cutoff)
   }
 }
 
@@ -589,12 +346,6 @@ proof fn only_near_spans_count(
 
   prove best_place(rivals, field, bound, node) == best_place(nodes, field, bound, node)
   prove worst_place(rivals, field, bound, node) == worst_place(nodes, field, bound, node)
-}
-
-proof fn a_leader_stands_higher(field: Field, bound: F64, a: u32, b: u32) {
-  require is_sound(field, bound)
-
-  claim if leads(field, bound, a, b) { standing_at(field, a) > standing_at(field, b) }
 }
 
 proof fn leads_carry_on(field: Field, bound: F64, a: u32, b: u32, c: u32) {
@@ -694,12 +445,6 @@ proof fn the_last_decides(nodes: [u32], order: [u32], field: Field, bound: F64, 
   } by {
     leads_carry_on(field, bound, order[at], order[at + 1], order[later])
   }
-}
-
-proof fn the_first_are_top(nodes: [u32], order: [u32], field: Field, length: Int) {
-  require is_permutation(order, nodes), is_in_order(order, field), 0 <= length <= order.size
-
-  claim if are_at_least_zero(field.scores()) { is_top(order[..length], nodes, field) }
 }
 
 proof fn leads_are_partitioned(order: [u32], field: Field, bound: F64, node: u32) {
