@@ -1,13 +1,13 @@
 // Picks the candidates with the highest boosted scores, and works out which places each could
 // really hold.
 
+import ./boosted_places
 import ./comparing {
   Boosted, Field, Placing, a_leader_stands_higher, are_at_least_zero, are_below, are_boosts,
-  best_place, boost_in, is_counted, is_sound, leads, score_at, span_at, standing_at, worst_place,
+  best_place, boost_in, is_counted, is_sound, leads, score_at, standing_at, worst_place,
 }
-import ./heights { Span }
 import ./leaders { in_order, is_ascending, is_in_order, is_top, leaders, the_first_are_top }
-import ./sweep { heights_fall }
+import ./plain_places
 
 // The nodes that may be listed, in ascending order, how many of them are, and every node's boost.
 pub type Contest {
@@ -76,118 +76,9 @@ pub fn Contest.placings(self, scores: [F64], bound: F64) -> List<Placing> {
   proof the_first_are_top(@candidates, in_order(@candidates, field), field, @length)
   if listed.is_empty() { return [] }
   match field {
-    :plain(_) => plain_places(listed, @candidates, scores, bound)
-    :boosted(boosted) => boosted_places(listed, @candidates, boosted, bound)
+    :plain(_) => plain_places.count(listed, @candidates, scores, bound)
+    :boosted(boosted) => boosted_places.count(listed, @candidates, boosted, bound)
   }
-}
-
-fn plain_places(listed: [u32], candidates: [u32], scores: [F64], bound: F64) -> List<Placing> {
-  proved require not listed.is_empty(), are_below(listed, scores.size)
-  proved require is_in_order(listed, :plain(scores))
-  proved require is_ascending(candidates), are_below(candidates, scores.size)
-
-  claim terminates
-  claim never panics
-  claim result.map(placing => placing.node) == listed
-  claim if is_sound(:plain(scores), bound) {
-    every placing in result { is_counted(candidates, :plain(scores), bound, placing) }
-  }
-
-  // Every entry is clearly ahead of the other candidates, so they can't affect its places.
-  (field, last) = (Field.plain(scores), listed[listed.size - 1])
-  near = candidates.filter(node => not field.is_clearly_ahead(last, node, bound))
-  prove is_ascending(near)
-  spec kept = near
-  rivals = in_order(near, field)
-  prove is_in_order(rivals, field) and are_below(rivals, scores.size)
-  prove kept == candidates.filter(other => not leads(field, bound, last, other))
-  prove every node in listed {
-    if is_sound(field, bound) {
-      best_place(rivals, field, bound, node) == best_place(candidates, field, bound, node)
-        and worst_place(rivals, field, bound, node) == worst_place(candidates, field, bound, node)
-    }
-  } by {
-    prove score_at(field, node) >= score_at(field, last)
-    only_rivals_count(candidates, kept, rivals, field, bound, last, node)
-  }
-
-  listed.map(node => place(node, rivals, field, bound))
-}
-
-// With no boosts, the rivals that are clearly ahead of a node come first, and those behind it last.
-fn place(node: u32, rivals: [u32], field: Field, bound: F64) -> Placing {
-  proved require field is :plain(_)
-  proved require node < field.node_count(),
-    are_below(rivals, field.node_count()),
-    is_in_order(rivals, field)
-
-  claim terminates
-  claim never panics
-  claim result.node == node
-  claim if are_at_least_zero(field.scores()) { is_counted(rivals, field, bound, result) }
-
-  proof leads_are_partitioned(rivals, field, bound, node)
-  ahead = rivals.partition_point(rival => field.is_clearly_ahead(rival, node, bound))
-  worst = rivals.partition_point(rival => not field.is_clearly_ahead(node, rival, bound))
-  Placing { node, best: 1 + ahead, worst }
-}
-
-// With boosts they can be anywhere, so it takes a sweep to count them.
-fn boosted_places(listed: [u32], candidates: [u32], boosted: Boosted, bound: F64) -> List<Placing> {
-  proved require are_boosts(boosted.boosts)
-  proved require not listed.is_empty(),
-    are_below(listed, boosted.node_count()),
-    is_in_order(listed, :boosted(boosted))
-  proved require is_ascending(candidates),
-    are_below(candidates, boosted.node_count()),
-    candidates.size <= u32.max_value()
-
-  claim terminates
-  claim never panics
-  claim result.map(placing => placing.node) == listed
-  claim if is_sound(:boosted(boosted), bound) {
-    every placing in result { is_counted(candidates, :boosted(boosted), bound, placing) }
-  }
-
-  field = Field.boosted(boosted)
-  entries = spans_of(listed, boosted, bound)
-
-  // Every entry is above the other candidates, so they can't affect its places.
-  weakest = weakest_of(entries)
-  prove every node in candidates { boosted.span(node, bound) == span_at(boosted, bound, node) }
-  near = candidates.filter(node => not weakest.is_above(boosted.span(node, bound)))
-  prove is_ascending(near)
-  spec kept = near
-  prove kept == candidates.filter(other => not weakest.is_above(span_at(boosted, bound, other)))
-  order = in_order(near, field)
-  rivals = spans_of(order, boosted, bound)
-  prove every at, node in listed {
-    if is_sound(field, bound) {
-      1 + rivals.count(rival => rival.is_above(entries[at]))
-          == best_place(candidates, field, bound, node)
-        and rivals.size - rivals.count(rival => entries[at].is_above(rival))
-          == worst_place(candidates, field, bound, node)
-    }
-  } by {
-    only_near_spans_count(candidates, kept, order, boosted, bound, weakest, node)
-  }
-
-  (above, below) = (sweep.count_above(entries, rivals), sweep.count_below(entries, rivals))
-  List.filled_by(listed.size, at => {
-    Placing { node: listed[at], best: 1 + above[at], worst: rivals.size - below[at] }
-  })
-}
-
-// Returns a span that's only above what all of these are above.
-fn weakest_of(entries: [Span]) -> Span {
-  proved require not entries.is_empty(), heights_fall(entries)
-
-  claim never panics
-  claim every entry in entries { result.low <= entry.low and result.height <= entry.height }
-
-  var weakest = entries[entries.size - 1]
-  for entry in entries { weakest.low = min(weakest.low, entry.low) }
-  weakest
 }
 
 // Whether each entry's best and worst places are the same. That's so when each is clearly ahead of
@@ -253,15 +144,6 @@ fn is_above_all_lower(node: u32, candidates: [u32], boosted: Boosted, bound: F64
   })
 }
 
-fn spans_of(nodes: [u32], boosted: Boosted, bound: F64) -> List<Span> {
-  proved require are_below(nodes, boosted.node_count()), is_in_order(nodes, :boosted(boosted))
-
-  claim never panics
-  claim result == nodes.map(node => span_at(boosted, bound, node)) and heights_fall(result)
-
-  nodes.map(node => boosted.span(node, bound))
-}
-
 // The claims above use these definitions.
 
 spec fn is_sure(nodes: [u32], field: Field, bound: F64, node: u32) -> Bool {
@@ -282,70 +164,6 @@ spec fn leads_all_lower(nodes: [u32], field: Field, bound: F64, node: u32) -> Bo
 spec fn stands_clear(order: [u32], field: Field, bound: F64, length: Int) -> Bool {
   leads_the_rest(order, field, bound, length - 1)
     and every at in 1..length { leads(field, bound, order[at - 1], order[at]) }
-}
-
-spec fn scores_fall(nodes: [u32], field: Field) -> Bool {
-  every j in 0..nodes.size {
-    every i in 0..j { score_at(field, nodes[i]) >= score_at(field, nodes[j]) }
-  }
-}
-
-proof fn only_rivals_count(
-  nodes: [u32],
-  near: [u32],
-  rivals: [u32],
-  field: Field,
-  bound: F64,
-  last: u32,
-  node: u32,
-) {
-  require is_sound(field, bound), field is :plain(_), score_at(field, node) >= score_at(field, last)
-  require near == nodes.filter(other => not leads(field, bound, last, other)),
-    is_permutation(rivals, near)
-
-  claim best_place(rivals, field, bound, node) == best_place(nodes, field, bound, node)
-  claim worst_place(rivals, field, bound, node) == worst_place(nodes, field, bound, node)
-
-  prove every other in nodes {
-    if leads(field, bound, last, other) {
-      leads(field, bound, node, other) and not leads(field, bound, other, node)
-    }
-  }
-}
-
-proof fn only_near_spans_count(
-  nodes: [u32],
-  near: [u32],
-  rivals: [u32],
-  boosted: Boosted,
-  bound: F64,
-  weakest: Span,
-  node: u32,
-) {
-  require is_sound(:boosted(boosted), bound)
-  require weakest.low <= span_at(boosted, bound, node).low,
-    weakest.height <= span_at(boosted, bound, node).height
-  require near == nodes.filter(other => not weakest.is_above(span_at(boosted, bound, other))),
-    is_permutation(rivals, near)
-
-  spec field = Field.boosted(boosted)
-  spec entry = span_at(boosted, bound, node)
-  spec spans = rivals.map(other => span_at(boosted, bound, other))
-  claim 1 + spans.count(rival => rival.is_above(entry)) == best_place(nodes, field, bound, node)
-  claim spans.size - spans.count(rival => entry.is_above(rival))
-    == worst_place(nodes, field, bound, node)
-
-  prove every other in nodes {
-    if weakest.is_above(span_at(boosted, bound, other)) {
-      leads(field, bound, node, other) and not leads(field, bound, other, node)
-    }
-  } by {
-    a_leader_stands_higher(field, bound, node, other)
-    a_leader_stands_higher(field, bound, other, node)
-  }
-
-  prove best_place(rivals, field, bound, node) == best_place(nodes, field, bound, node)
-  prove worst_place(rivals, field, bound, node) == worst_place(nodes, field, bound, node)
 }
 
 proof fn leads_carry_on(field: Field, bound: F64, a: u32, b: u32, c: u32) {
@@ -445,20 +263,6 @@ proof fn the_last_decides(nodes: [u32], order: [u32], field: Field, bound: F64, 
   } by {
     leads_carry_on(field, bound, order[at], order[at + 1], order[later])
   }
-}
-
-proof fn leads_are_partitioned(order: [u32], field: Field, bound: F64, node: u32) {
-  require is_in_order(order, field), field is :plain(_)
-
-  claim if are_at_least_zero(field.scores()) {
-    order.is_partitioned(other => leads(field, bound, other, node))
-  }
-
-  claim if are_at_least_zero(field.scores()) {
-    order.is_partitioned(other => not leads(field, bound, node, other))
-  }
-
-  if are_at_least_zero(field.scores()) { prove scores_fall(order, field) }
 }
 
 pub proof fn settled_means_sure(contest: Contest, scores: [F64], bound: F64, list: [Placing]) {
