@@ -6,6 +6,9 @@
 
 pub module
 
+// This file has the public calls and what they claim. Their private helpers are in these parts.
+part graph/arguments, graph/candidates, graph/results
+
 import ./flushing { are_flushed }
 import ./places/comparing { Placing, are_at_least_zero, are_below, are_boosts, boost_in }
 import ./places/contest { Contest, settled_means_sure }
@@ -246,6 +249,22 @@ pub fn Graph.rank(
   }
 }
 
+// Returns the ranking whether or not it met the tolerance, so look at its error bound.
+pub fn Outcome.best_effort(take self) -> Ranking<K> {
+  match take self {
+    :converged(ranking) | :out_of_passes(ranking) | :rounding_limit(ranking) => ranking
+  }
+}
+
+// Returns the `count` highest scores, or all of them if there are fewer, with the highest first.
+// Equal scores keep their order. Two that differ by less than the error bound may be in the wrong
+// one.
+pub fn Ranking.top(self, count: Size) -> List<(K, F64)> {
+  var order = List.filled_by(@scores.size, at => at)
+  order.sort_by(at => -@scores.value_at(at))
+  order.first_items(count).map(at => (copy @scores.key_at(at), @scores.value_at(at)))
+}
+
 // Lists the `length` candidates with the highest scores, or all of them if there are fewer, and
 // stops as soon as their places are sure. `settings`, `restart` and `start` are as for `rank`.
 //
@@ -347,237 +366,11 @@ pub fn Graph.shortlist(
   }
 }
 
-fn Graph.contest(
-  self,
-  length: Int,
-  damping: F64,
-  restart: read Map<K, F64>?,
-  leave_out: [K],
-  among: [K]?,
-  take boosts: List<F64>?,
-) -> Contest fails RankError<K> {
-  proved require length >= 0
-  proved require if boosts is some(given) { are_boosts(given) and given.size == @nodes.size }
-
-  claim if @accepts(restart, none) { succeeds }
-  claim if succeeds {
-    result.candidates.map(node => Int(node)) == @candidates(damping, restart, leave_out, among)
-      and result.length == min(length, result.candidates.size)
-      and every node in result.candidates {
-        node < @nodes.size
-          and is_allowed(@nodes.key_at(node), leave_out, among)
-          and @is_visited(node, damping, restart)
-      }
-  }
-
-  claim if succeeds {
-    every node in result.candidates { boost_in(result.boosts, node) == boost_in(old boosts, node) }
-  }
-
-  (visited, allowed) = (@visited(damping, restart), @allowed(leave_out, among))
-  Contest(List.filled_by(@nodes.size, node => visited[node] and allowed[node]), length, boosts)
-}
-
-// Returns every node's boost, or none if no boosts were given.
-fn Graph.boosts_by_node(self, boosts: read Map<K, F64>?) -> List<F64>? fails BadBoost<K> {
-  claim succeeds == accepts_boosts(boosts)
-  claim if fails BadBoost { key } { not is_boost(boost_for(key, boosts)) }
-  claim if succeeds {
-    (if result is some(by_node) { are_boosts(by_node) and by_node.size == @nodes.size })
-      and every node in 0..@nodes.size {
-        boost_in(result, node) == boost_for(@nodes.key_at(node), boosts)
-      }
-  }
-
-  given = try boosts
-  var by_node = List.filled(@nodes.size, 1.0)
-  for key, boost in given {
-    invariant every node in 0..@nodes.size {
-      spec seen = @nodes.key_at(node)
-      by_node[node] == if _rest.has(seen) { 1.0 } else { given.get(seen) else 1.0 }
-    }
-
-    if not (boost.is_finite() and boost > 0.0) { fail BadBoost { key } }
-    if @nodes.position(key) is some(node) { by_node[node] = boost }
-  }
-
-  by_node
-}
-
-fn Graph.entries(self, contest: Contest, found: walk.Run) -> List<Entry<K>> {
-  proved require found.scores.size == @nodes.size, are_below(contest.candidates, found.scores.size)
-
-  claim terminates
-  claim never panics
-  claim @names(result, contest.placings(found.scores, found.error_bound), found.scores)
-  claim if are_at_least_zero(found.scores) and found.error_bound >= 0.0 {
-    contest.is_settled(found.scores, found.error_bound) == are_sure(result)
-  }
-
-  placings = contest.placings(found.scores, found.error_bound)
-  proof settled_means_sure(contest, found.scores, found.error_bound, placings)
-  entries = placings.map(placing => Entry {
-    key: copy @nodes.key_at(placing.node),
-    score: found.scores[placing.node],
-    best_place: placing.best,
-    worst_place: placing.worst,
-  })
-
-  prove every at, placing in placings {
-    (placing.best == placing.worst) == (entries[at].best_place == entries[at].worst_place)
-  }
-
-  prove are_sure(entries) == every placing in placings { placing.best == placing.worst }
-  entries
-}
-
-// Says for each node whether its exact score is above 0. A run's scores can't tell, and nor can the
-// normalized restart weights, since a small share may round to 0.
-fn Graph.visited(self, damping: F64, restart: read Map<K, F64>?) -> List<Bool> fails RankError<K> {
-  claim if @accepts(restart, none) { succeeds }
-  claim if succeeds {
-    result.size == @nodes.size
-      and every node in 0..@nodes.size { result[node] == @is_visited(node, damping, restart) }
-  }
-
-  chosen = restart else return List.filled(@nodes.size, true)
-  origins = @restart_weights(chosen).map(weight => weight > 0.0)
-  if damping > 0.0 { @moves.reachable(origins) } else { origins }
-}
-
-// Says for each node whether the caller allows it to be listed.
-fn Graph.allowed(self, leave_out: [K], among: [K]?) -> List<Bool> {
-  claim result.size == @nodes.size
-  claim every node in 0..@nodes.size {
-    result[node] == is_allowed(@nodes.key_at(node), leave_out, among)
-  }
-
-  var marks = List.filled(@nodes.size, among is none)
-  if among is some(keys) { @mark(keys, true, edit marks) }
-  @mark(leave_out, false, edit marks)
-  marks
-}
-
-fn Graph.mark(self, keys: [K], value: Bool, edit marks: [Bool]) {
-  proved require marks.size == @nodes.size
-
-  claim every node in 0..marks.size {
-    marks[node] == if keys.has(@nodes.key_at(node)) { value } else { (old marks)[node] }
-  }
-
-  for key in keys {
-    if @nodes.position(key) is some(node) { marks[node] = value }
-  }
-}
-
-// Checks a run's arguments, and returns where its walkers jump to and the scores that it starts
-// from.
-fn Graph.prepare(
-  self,
-  settings: Settings,
-  restart: read Map<K, F64>?,
-  start: read Map<K, F64>?,
-) -> (List<F64>, List<F64>) fails RankError<K> {
-  if @nodes.is_empty() { fail :no_nodes }
-  if not 0.0 <= settings.damping < 1.0 { fail :bad_damping }
-  if not settings.tolerance >= 0.0 { fail :bad_tolerance }
-  if settings.max_passes < 1 { fail :bad_max_passes }
-
-  var jumps = if restart is some(chosen) {
-    @restart_weights(chosen)
-  } else {
-    List.filled(@nodes.size, 1.0)
-  }
-
-  if not normalize(edit jumps) { fail :nowhere_to_restart }
-  warm = if start is some(earlier) { @warm_start(earlier) } else { none }
-  first_scores = warm else copy jumps
-  (jumps, first_scores)
-}
-
-fn Graph.restart_weights(self, restart: Map<K, F64>) -> List<F64> fails RankError<K> {
-  claim succeeds == every key, weight in restart { @has(key) and is_weight(weight) }
-  claim if succeeds {
-    result.size == @nodes.size and every node, weight in result {
-      identical(weight, restart.get(@nodes.key_at(node)) else 0.0)
-    }
-  }
-
-  var weights = List.filled(@nodes.size, 0.0)
-  for key, weight in restart {
-    invariant every node in 0..@nodes.size {
-      spec seen = @nodes.key_at(node)
-      identical(weights[node], if _rest.has(seen) { 0.0 } else { restart.get(seen) else 0.0 })
-    }
-
-    if not is_weight(weight) { fail :bad_restart_weight(key) }
-
-    // Skipping this key would silently answer a different question.
-    node = @nodes.position(key) else fail :unknown_restart_node(key)
-    weights[node] = weight
-  }
-
-  weights
-}
-
-// Returns none if no node of this graph has a positive score to start from.
-fn Graph.warm_start(self, start: Map<K, F64>) -> List<F64>? fails RankError<K> {
-  claim succeeds == every _, score in start { is_weight(score) }
-  claim if succeeds and result is some(scores) { none_negative(scores) and are_flushed(scores) }
-
-  var scores = List.filled(@nodes.size, 0.0)
-  for key, score in start {
-    if not is_weight(score) { fail :bad_start_score(key) }
-
-    // The node may have left the graph since, and skipping it can't change the answer.
-    if @nodes.position(key) is some(node) { scores[node] = score }
-  }
-
-  if normalize(edit scores) { scores } else { none }
-}
-
-fn Graph.by_key(self, scores: [F64]) -> Map<K, F64> {
-  require scores.size == @nodes.size
-
-  claim every key: K { result.has(key) == @nodes.has(key) }
-  claim result.keys() == @nodes.keys() and identical(result.values(), scores)
-
-  var keyed = Map<K, F64>()
-  keyed.reserve(scores.size)
-  for node, score in scores {
-    invariant every key: K {
-      keyed.has(key) == (@nodes.position(key) is some(at) and at < node)
-    }
-
-    invariant keyed.keys() == @nodes.keys()[..node] and identical(keyed.values(), scores[..node])
-
-    keyed.set(@nodes.key_at(node), score)
-  }
-
-  keyed
-}
-
-// Returns the ranking whether or not it met the tolerance, so look at its error bound.
-pub fn Outcome.best_effort(take self) -> Ranking<K> {
-  match take self {
-    :converged(ranking) | :out_of_passes(ranking) | :rounding_limit(ranking) => ranking
-  }
-}
-
 // Returns the list whether or not it's settled, so look at its entries' places.
 pub fn ShortlistOutcome.best_effort(take self) -> Shortlist<K> {
   match take self {
     :settled(list) | :converged(list) | :out_of_passes(list) | :rounding_limit(list) => list
   }
-}
-
-// Returns the `count` highest scores, or all of them if there are fewer, with the highest first.
-// Equal scores keep their order. Two that differ by less than the error bound may be in the wrong
-// one.
-pub fn Ranking.top(self, count: Size) -> List<(K, F64)> {
-  var order = List.filled_by(@scores.size, at => at)
-  order.sort_by(at => -@scores.value_at(at))
-  order.first_items(count).map(at => (copy @scores.key_at(at), @scores.value_at(at)))
 }
 
 // The claims above use these definitions.
