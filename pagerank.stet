@@ -236,7 +236,9 @@ pub fn Graph.rank(
     }
   }
 
-  (jumps, first_scores) = @prepare(settings, restart, start)
+  @check_run(settings)
+  weights = restart.map(chosen => @restart_weights(chosen))
+  (jumps, first_scores) = @prepare(weights, start)
   found = walk.run(@moves, jumps, first_scores, settings)
 
   scores = @by_key(found.scores)
@@ -297,12 +299,12 @@ pub fn Graph.shortlist(
     every entry in result.best_effort().entries {
       is_allowed(entry.key, leave_out, among)
         and @nodes.position(entry.key) is some(node)
-        and @is_visited(node, settings.damping, restart)
+        and @is_visited(node, settings.damping, @origins(restart))
     }
   }
 
   // The list is short only when the candidates run out.
-  spec candidates = @candidates(settings.damping, restart, leave_out, among)
+  spec candidates = @candidates(settings.damping, @origins(restart), leave_out, among)
   claim if succeeds {
     result.best_effort().entries.size == min(length, candidates.size)
   }
@@ -350,10 +352,15 @@ pub fn Graph.shortlist(
     }
   }
 
-  (jumps, first_scores) = @prepare(settings, restart, start)
+  @check_run(settings)
+  weights = restart.map(chosen => @restart_weights(chosen))
+
+  // This has to come before the weights are turned into shares, since a small one may round to 0.
+  origins = weights.map(given => given.map(weight => weight > 0.0))
+  (jumps, first_scores) = @prepare(weights, start)
   if length < 0 { fail BadLength {} }
 
-  contest = @contest(length, settings.damping, restart, leave_out, among, @boosts_by_node(boosts))
+  contest = @contest(length, settings.damping, origins, leave_out, among, @boosts_by_node(boosts))
   found = walk.run(@moves, jumps, first_scores, settings, contest)
 
   entries = @entries(contest, found)
@@ -421,22 +428,27 @@ spec fn is_allowed<K: Key>(key: K, leave_out: [K], among: [K]?) -> Bool {
 spec fn Graph.candidates(
   self,
   damping: F64,
-  restart: read Map<K, F64>?,
+  origins: [Bool]?,
   leave_out: [K],
   among: [K]?,
 ) -> [Int] {
   range_list(0, @nodes.size).filter(node => {
     0 <= node < @nodes.size
       and is_allowed(@nodes.key_at(node), leave_out, among)
-      and @is_visited(node, damping, restart)
+      and @is_visited(node, damping, origins)
   })
 }
 
+// Says for each node whether a walker may restart there. It's none if there are no restart weights.
+spec fn Graph.origins(self, restart: read Map<K, F64>?) -> [Bool]? {
+  chosen = try restart
+  @nodes.keys().map(key => (chosen.get(key) else 0.0) > 0.0)
+}
+
 // Whether a walker can get to a node. One at a dead end only goes where a restart would.
-spec fn Graph.is_visited(self, node: Int, damping: F64, restart: read Map<K, F64>?) -> Bool {
-  chosen = restart else return true
-  origins = @nodes.keys().map(key => (chosen.get(key) else 0.0) > 0.0)
-  if damping > 0.0 { is_reachable(@moves.links, origins, node) } else { origins.get(node) == true }
+spec fn Graph.is_visited(self, node: Int, damping: F64, origins: [Bool]?) -> Bool {
+  marks = origins else return true
+  if damping > 0.0 { is_reachable(@moves.links, marks, node) } else { marks.get(node) == true }
 }
 
 spec fn Graph.is_linked_to(self, key: K) -> Bool {

@@ -2,31 +2,15 @@
 
 part of pagerank
 
-// Checks a run's arguments, and returns where its walkers jump to and the scores that it starts
-// from.
-fn Graph.prepare(
-  self,
-  settings: Settings,
-  restart: read Map<K, F64>?,
-  start: read Map<K, F64>?,
-) -> (List<F64>, List<F64>) fails RankError<K> {
+// Refuses a graph or settings that no run can be made with.
+fn Graph.check_run(self, settings: Settings) fails RankError<K> {
   if @nodes.is_empty() { fail :no_nodes }
   if not 0.0 <= settings.damping < 1.0 { fail :bad_damping }
   if not settings.tolerance >= 0.0 { fail :bad_tolerance }
   if settings.max_passes < 1 { fail :bad_max_passes }
-
-  var jumps = if restart is some(chosen) {
-    @restart_weights(chosen)
-  } else {
-    List.filled(@nodes.size, 1.0)
-  }
-
-  if not normalize(edit jumps) { fail :nowhere_to_restart }
-  warm = if start is some(earlier) { @warm_start(earlier) } else { none }
-  first_scores = warm else copy jumps
-  (jumps, first_scores)
 }
 
+// Returns every node's restart weight, just as it was given.
 fn Graph.restart_weights(self, restart: Map<K, F64>) -> List<F64> fails RankError<K> {
   claim succeeds == every key, weight in restart { @has(key) and is_weight(weight) }
   claim if succeeds {
@@ -50,6 +34,17 @@ fn Graph.restart_weights(self, restart: Map<K, F64>) -> List<F64> fails RankErro
   }
 
   weights
+}
+
+// Returns where a run's walkers jump to, and the scores that it starts from. With no restart
+// weights, they jump to every node alike.
+fn Graph.prepare(self, take weights: List<F64>?, start: read Map<K, F64>?) -> (List<F64>, List<F64>)
+    fails RankError<K> {
+  var jumps = take weights else List.filled(@nodes.size, 1.0)
+  if not normalize(edit jumps) { fail :nowhere_to_restart }
+  warm = if start is some(earlier) { @warm_start(earlier) } else { none }
+  first_scores = warm else copy jumps
+  (jumps, first_scores)
 }
 
 // Returns none if no node of this graph has a positive score to start from.

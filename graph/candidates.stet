@@ -2,49 +2,45 @@
 
 part of pagerank
 
+// `origins` says for each node whether a walker may restart there, and is none if they all are.
 fn Graph.contest(
   self,
   length: Int,
   damping: F64,
-  restart: read Map<K, F64>?,
+  take origins: List<Bool>?,
   leave_out: [K],
   among: [K]?,
   take boosts: List<F64>?,
-) -> Contest fails RankError<K> {
-  proved require length >= 0
+) -> Contest {
+  proved require length >= 0, if origins is some(marks) { marks.size == @nodes.size }
   proved require if boosts is some(given) { are_boosts(given) and given.size == @nodes.size }
 
-  claim if @accepts(restart, none) { succeeds }
-  claim if succeeds {
-    result.candidates.map(node => Int(node)) == @candidates(damping, restart, leave_out, among)
-      and result.length == min(length, result.candidates.size)
-      and every node in result.candidates {
-        node < @nodes.size
-          and is_allowed(@nodes.key_at(node), leave_out, among)
-          and @is_visited(node, damping, restart)
-      }
+  claim result.candidates.map(node => Int(node))
+    == @candidates(damping, old origins, leave_out, among)
+  claim result.length == min(length, result.candidates.size)
+  claim every node in result.candidates {
+    node < @nodes.size
+      and is_allowed(@nodes.key_at(node), leave_out, among)
+      and @is_visited(node, damping, old origins)
   }
 
-  claim if succeeds {
-    every node in result.candidates { boost_in(result.boosts, node) == boost_in(old boosts, node) }
+  claim every node in result.candidates {
+    boost_in(result.boosts, node) == boost_in(old boosts, node)
   }
 
-  (visited, allowed) = (@visited(damping, restart), @allowed(leave_out, among))
+  (visited, allowed) = (@visited(damping, origins), @allowed(leave_out, among))
   Contest(List.filled_by(@nodes.size, node => visited[node] and allowed[node]), length, boosts)
 }
 
-// Says for each node whether its exact score is above 0. A run's scores can't tell, and nor can the
-// normalized restart weights, since a small share may round to 0.
-fn Graph.visited(self, damping: F64, restart: read Map<K, F64>?) -> List<Bool> fails RankError<K> {
-  claim if @accepts(restart, none) { succeeds }
-  claim if succeeds {
-    result.size == @nodes.size
-      and every node in 0..@nodes.size { result[node] == @is_visited(node, damping, restart) }
-  }
+// Says for each node whether its exact score is above 0, which a run's scores can't tell.
+fn Graph.visited(self, damping: F64, take origins: List<Bool>?) -> List<Bool> {
+  proved require if origins is some(marks) { marks.size == @nodes.size }
 
-  chosen = restart else return List.filled(@nodes.size, true)
-  origins = @restart_weights(chosen).map(weight => weight > 0.0)
-  if damping > 0.0 { @moves.reachable(origins) } else { origins }
+  claim result.size == @nodes.size
+  claim every node in 0..@nodes.size { result[node] == @is_visited(node, damping, old origins) }
+
+  marks = take origins else return List.filled(@nodes.size, true)
+  if damping > 0.0 { @moves.reachable(marks) } else { marks }
 }
 
 // Says for each node whether the caller allows it to be listed.
