@@ -15,7 +15,7 @@ pub data Placing { node: u32, best: Int, worst: Int }
 internal inline fn Field.standing(self, node: u32) -> Int {
   match self {
     :plain(scores) => bits_of(scores[node])
-    :boosted(Boosted { scores, boosts }) => height(scores[node], boosts[node])
+    :boosted(boosted) => boosted.height(node)
   }
 }
 
@@ -28,6 +28,8 @@ internal inline fn Field.is_clearly_ahead(self, node: u32, other: u32, bound: F6
     :boosted(boosted) => boosted.span(node, bound).is_above(boosted.span(other, bound))
   }
 }
+
+internal inline fn Boosted.height(self, node: u32) -> Int { height(@scores[node], @boosts[node]) }
 
 internal fn Boosted.span(self, node: u32, bound: F64) -> Span {
   claim result == span_at(self, bound, node)

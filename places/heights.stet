@@ -51,7 +51,7 @@ inline fn lift_boost(boost: F64) -> F64 {
 }
 
 // Floats that aren't negative are in the same order as their bits, once -0 is taken as 0.
-pub inline fn bits_of(x: F64) -> Int { Int(x.abs().bits()) }
+pub inline fn bits_of(x: F64) -> Int { Int(x.bits() & 0x7fff_ffff_ffff_ffff) }
 
 // A boosted score, and how low and how high it would be if all of the error were in that one score.
 pub data Span { low: Height, height: Height, high: Height }

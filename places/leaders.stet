@@ -2,6 +2,7 @@
 // scores.
 
 import ./comparing { Field, are_at_least_zero, are_below, score_at, standing_at }
+import ./heights { bits_of }
 
 // This is a prime, so that a sample is unlikely to keep step with a pattern in the nodes.
 const sample_spacing = 61
@@ -15,19 +16,16 @@ internal fn leaders(nodes: [u32], field: Field, count: Int) -> List<u32> {
   claim never panics
   claim result == in_order(nodes, field)[..min(count, nodes.size)]
 
-  prove every node in nodes { field.standing(node) == standing_at(field, node) }
   cutoff = cutoff_for(nodes, field, count)
   spec order = in_order(nodes, field)
   prove order.size == nodes.size
-  above = nodes.filter(node => field.standing(node) > cutoff)
-  prove above == nodes.filter(node => standing_at(field, node) > cutoff)
-  var found = in_order(above, field)
+  var found = in_order(above(cutoff, nodes, field), field)
   prove found.size == nodes.count(node => standing_at(field, node) > cutoff)
   prove is_front(found, nodes, field, cutoff + 1)
   proof front_comes_first(found, nodes, order, field, cutoff + 1)
   if found.size < count {
-    level = nodes.filter(node => field.standing(node) == cutoff)
-    prove level == nodes.filter(node => standing_at(field, node) == cutoff)
+    // These all tie, so they need no sorting, however many there are.
+    level = level_with(cutoff, nodes, field)
     prove is_ascending(level)
     prove level.size == nodes.count(node => standing_at(field, node) == cutoff)
     prove found.size + level.size == nodes.count(node => standing_at(field, node) >= cutoff)
@@ -38,6 +36,26 @@ internal fn leaders(nodes: [u32], field: Field, count: Int) -> List<u32> {
 
   found.truncate(count)
   found
+}
+
+fn above(cutoff: Int, nodes: [u32], field: Field) -> List<u32> {
+  proved require are_below(nodes, field.node_count())
+
+  claim never panics
+  claim result == nodes.filter(node => standing_at(field, node) > cutoff)
+
+  prove every node in nodes { field.standing(node) == standing_at(field, node) }
+  nodes.filter(node => field.standing(node) > cutoff)
+}
+
+fn level_with(cutoff: Int, nodes: [u32], field: Field) -> List<u32> {
+  proved require are_below(nodes, field.node_count())
+
+  claim never panics
+  claim result == nodes.filter(node => standing_at(field, node) == cutoff)
+
+  prove every node in nodes { field.standing(node) == standing_at(field, node) }
+  nodes.filter(node => field.standing(node) == cutoff)
 }
 
 // These are just the nodes that reach the cutoff, in order.
@@ -108,7 +126,13 @@ internal fn in_order(take nodes: List<u32>, field: Field) -> List<u32> {
   claim if is_ascending(old nodes) { is_in_order(result, field) }
 
   var order = take nodes
-  order.sort_by_int(node => -field.standing(node))
+
+  // The prover can only see that this returns if the match is outside the sort.
+  match field {
+    :plain(scores) => order.sort_by_int(node => -bits_of(scores[node]))
+    :boosted(boosted) => order.sort_by_int(node => -boosted.height(node))
+  }
+
   order
 }
 
