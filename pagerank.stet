@@ -357,6 +357,7 @@ pub fn Graph.shortlist(
 
   // This has to come before the weights are turned into shares, since a small one may round to 0.
   origins = weights.map(given => given.map(weight => weight > 0.0))
+  prove identical(origins, @origins(restart))
   (jumps, first_scores) = @prepare(weights, start)
   if length < 0 { fail BadLength {} }
 

@@ -40,6 +40,12 @@ fn Graph.restart_weights(self, restart: Map<K, F64>) -> List<F64> fails RankErro
 // weights, they jump to every node alike.
 fn Graph.prepare(self, take weights: List<F64>?, start: read Map<K, F64>?) -> (List<F64>, List<F64>)
     fails RankError<K> {
+  proved require if weights is some(given) { given.size == @nodes.size }
+
+  claim if succeeds {
+    result.0.size == @nodes.size and result.1.size == @nodes.size
+  }
+
   var jumps = take weights else List.filled(@nodes.size, 1.0)
   if not normalize(edit jumps) { fail :nowhere_to_restart }
   warm = if start is some(earlier) { @warm_start(earlier) } else { none }
@@ -50,7 +56,9 @@ fn Graph.prepare(self, take weights: List<F64>?, start: read Map<K, F64>?) -> (L
 // Returns none if no node of this graph has a positive score to start from.
 fn Graph.warm_start(self, start: Map<K, F64>) -> List<F64>? fails RankError<K> {
   claim succeeds == every _, score in start { is_weight(score) }
-  claim if succeeds and result is some(scores) { none_negative(scores) and are_flushed(scores) }
+  claim if succeeds and result is some(scores) {
+    scores.size == @nodes.size and none_negative(scores) and are_flushed(scores)
+  }
 
   var scores = List.filled(@nodes.size, 0.0)
   for key, score in start {
