@@ -109,21 +109,3 @@ test "a boosted list and its places are what comparing every pair gives" (
   expect contest.placings(scores, bound) == expected
   expect contest.is_settled(scores, bound) == expected.all(entry => entry.best == entry.worst)
 }
-
-type Answer = settled | in_doubt
-
-// Asks whether a boosted list is settled, as a run does after a pass, and counts the times it is.
-// test/linear.sh counts its work.
-fn ask_boosted(answer: Answer, length: Int, size: Size, times: Size) -> Int {
-  scores = List.filled_by(size, node => F64(size + node * 7919 % size).sqrt())
-  boosts = List.filled_by(size, node => (F64(node * 31 % 101) / 10.0).exp())
-  contest = Contest(List.filled(size, true), length, boosts)
-  bound = if answer is :settled { 1e-12 } else { 1.0 }
-  List.filled(times, bound).count(same => contest.is_settled(scores, same))
-}
-
-test "the boosted lists whose asking is counted are settled or in doubt, as they're meant to be" {
-  (length, size) = (each(10, 1_000_000), each(32_000, 512_000))
-  expect ask_boosted(:settled, length, size, 1) == 1
-    and ask_boosted(:in_doubt, length, size, 1) == 0
-}

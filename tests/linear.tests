@@ -1,6 +1,8 @@
-// The runs whose work test/linear.sh counts. Each graph's nodes and links grow in step with `size`.
+// The functions whose work test/linear.sh counts. Each ends with a size, and a number of passes or
+// of times to ask. A graph's nodes and links grow in step with the size.
 
-import pagerank { Builder, Graph, Settings }
+import ../pagerank { Builder, Graph, Settings }
+import ../places/contest { Contest }
 
 type Shape = ring | hub | dead_ends | repeated_links | scattered
 
@@ -51,6 +53,17 @@ fn build_and_boost(shape: Shape, length: Int, size: Size, max_passes: Int) -> In
   build_and_list(shape, length, size, max_passes, boosts)
 }
 
+type Answer = settled | in_doubt
+
+// Asks whether a boosted list is settled, as a run does after a pass, and counts the times it is.
+fn ask_boosted(answer: Answer, length: Int, size: Size, times: Size) -> Int {
+  scores = List.filled_by(size, node => F64(size + node * 7919 % size).sqrt())
+  boosts = List.filled_by(size, node => (F64(node * 31 % 101) / 10.0).exp())
+  contest = Contest(List.filled(size, true), length, boosts)
+  bound = if answer is :settled { 1e-12 } else { 1.0 }
+  List.filled(times, bound).count(same => contest.is_settled(scores, same))
+}
+
 test "the rankings whose work is counted take all their passes" {
   expect build_and_rank(each(Shape.all), each(0.85, 0.9999999999999999), 1000, 5) == 5
 }
@@ -65,4 +78,10 @@ test "the boosted lists whose work is counted take all their passes" {
 
 test "the hub whose work is counted stalls, and is steadied within five passes" {
   expect build_and_rank(:hub, 0.9999999999999999, 1000, 100) == 5
+}
+
+test "the boosted lists whose asking is counted are settled or in doubt, as they're meant to be" {
+  (length, size) = (each(10, 1_000_000), each(32_000, 512_000))
+  expect ask_boosted(:settled, length, size, 1) == 1
+    and ask_boosted(:in_doubt, length, size, 1) == 0
 }
