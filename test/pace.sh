@@ -1,7 +1,10 @@
 #!/bin/sh
-# Runs bench/pace.stet, optimized. A script's own build is so slow that it would hide a slow pass.
+# Checks the answers to the calls in bench/requests.stet, and then times them. Both are optimized,
+# since a script's own build is so slow that it would hide a slow pass.
 set -eu
 
 mkdir -p tmp
-stet build bench/pace.stet -o tmp/pace
-tmp/pace
+for program in answers pace; do
+  stet build bench/$program.stet -o tmp/$program
+  tmp/$program
+done
