@@ -10,6 +10,12 @@
 // averaged is twice as long as the last.
 //
 // The bound doesn't rest on any of this. A mean is only a start for the next pass, like a warm one.
+//
+// A run that stalls needs up to 32 more bytes for each node. A warm start doesn't carry a stretch
+// over, so runs that are too short to finish one may never converge. On a ring of seven nodes with
+// one restart, at a damping of 0.9999, runs of 10 passes still missed the default tolerance after a
+// million passes in all, where runs of 20 met it. At 0.99 it happens on a ring of two, with a
+// tolerance of 3e-12 and runs of one or two passes.
 
 import ./flushing { are_flushed }
 import ./weights { none_negative, normalize }

@@ -159,6 +159,9 @@ pub fn Transitions.reachable(self, origins: [Bool]) -> List<Bool> {
 }
 
 // Returns how much of the scores would arrive at a node if every walker followed a link.
+//
+// Its claims would let it ignore a link, or count one twice. transitions.tests and the exact
+// answers in tests/ are what rule that out.
 pub inline fn Transitions.inflow(self, node: Size, scores: [F64]) -> F64 {
   claim if not leads_to(@links, node) { identical(result, 0.0) }
   claim if none_negative(scores) { not result < 0.0 }

@@ -1,5 +1,17 @@
 // Times a random graph that has ten links for each node, some hubs, and a tenth dead ends. The
-// argument is the number of nodes.
+// argument is the number of nodes. On one core, where a ranking takes 21 passes, it has given:
+//
+//     nodes        links         add    build   rank    peak memory
+//     1 million    10 million    2 s    0.6 s   0.7 s   0.4 GB
+//     10 million   100 million   23 s   7 s     18 s    4.3 GB
+//
+// A graph keeps 17 bytes for each link, and needs about 40 while it's built.
+//
+// On the smaller graph, a personalised ranking takes 26 passes and 0.9 s, and its best ten take 17
+// passes and 0.7 s. A pass for ten costs up to 3 ms more than a ranking's 30 ms, and one for a list
+// of every node about 25 ms more. Finding the nodes that a walker can reach costs about two passes.
+// With a boost on every node, a pass for ten takes about as long as without, and a list of every
+// node takes a quarter to a third longer.
 import pagerank { Builder, Graph }
 import random
 

@@ -1,4 +1,7 @@
 // Compares boosted scores, which may be too small for a float, and says when one is surely higher.
+//
+// No claim ties `Span.is_above` to the rule for "clearly ahead" in theory.stet, so the proofs alone
+// would let a boosted list settle too soon. heights.tests judges it in big integers.
 
 import ../flushing { is_under_flush_limit, products_rise }
 
