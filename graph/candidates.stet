@@ -2,7 +2,8 @@
 
 part of pagerank
 
-// `origins` says for each node whether a walker may restart there, and is none if they all are.
+// `origins` says for each node whether a walker may restart there, and is none with no restart
+// weights.
 fn Graph.contest(
   self,
   length: Int,

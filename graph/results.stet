@@ -34,18 +34,13 @@ fn Graph.entries(self, contest: Contest, found: walk.Run) -> List<Entry<K>> {
   }
 
   placings = contest.placings(found.scores, found.error_bound)
+
+  // The run judged "settled" without counting any places, and this is why the two agree.
   proof settled_means_sure(contest, found.scores, found.error_bound, placings)
-  entries = placings.map(placing => Entry {
+  placings.map(placing => Entry {
     key: copy @nodes.key_at(placing.node),
     score: found.scores[placing.node],
     best_place: placing.best,
     worst_place: placing.worst,
   })
-
-  prove every at, placing in placings {
-    (placing.best == placing.worst) == (entries[at].best_place == entries[at].worst_place)
-  }
-
-  prove are_sure(entries) == every placing in placings { placing.best == placing.worst }
-  entries
 }

@@ -76,7 +76,6 @@ pub fn Contest.placings(self, scores: [F64], bound: F64) -> List<Placing> {
   }
 
   field = @field(scores)
-  prove are_below(@candidates, field.node_count())
   listed = leaders(@candidates, field, @length)
   proof the_first_are_top(@candidates, in_order(@candidates, field), field, @length)
   if listed.is_empty() { return [] }

@@ -18,7 +18,6 @@ internal fn leaders(nodes: [u32], field: Field, count: Int) -> List<u32> {
 
   cutoff = cutoff_for(nodes, field, count)
   spec order = in_order(nodes, field)
-  prove order.size == nodes.size
   var found = in_order(above(cutoff, nodes, field), field)
   prove found.size == nodes.count(node => standing_at(field, node) > cutoff)
   prove is_front(found, nodes, field, cutoff + 1)

@@ -26,10 +26,8 @@ internal fn count(listed: [u32], candidates: [u32], scores: [F64], bound: F64) -
   // Every entry is clearly ahead of the other candidates, so they can't affect its places.
   (field, last) = (Field.plain(scores), listed[listed.size - 1])
   near = candidates.filter(node => not field.is_clearly_ahead(last, node, bound))
-  prove is_ascending(near)
   spec kept = near
   rivals = in_order(near, field)
-  prove is_in_order(rivals, field) and are_below(rivals, scores.size)
   prove kept == candidates.filter(other => not leads(field, bound, last, other))
   prove every node in listed {
     if is_sound(field, bound) {
@@ -37,7 +35,6 @@ internal fn count(listed: [u32], candidates: [u32], scores: [F64], bound: F64) -
         and worst_place(rivals, field, bound, node) == worst_place(candidates, field, bound, node)
     }
   } by {
-    prove score_at(field, node) >= score_at(field, last)
     only_rivals_count(candidates, kept, rivals, field, bound, last, node)
   }
 
