@@ -354,14 +354,13 @@ pub fn Graph.shortlist(
 
   @check_run(settings)
   weights = restart.map(chosen => @restart_weights(chosen))
-
-  // This has to come before the weights are turned into shares, since a small one may round to 0.
-  origins = weights.map(given => given.map(weight => weight > 0.0))
-  prove identical(origins, @origins(restart))
   (jumps, first_scores) = @prepare(weights, start)
   if length < 0 { fail BadLength {} }
+  by_node = @boosts_by_node(boosts)
 
-  contest = @contest(length, settings.damping, origins, leave_out, among, @boosts_by_node(boosts))
+  origins = origins_of(weights)
+  prove identical(origins, @origins(restart))
+  contest = @contest(length, settings.damping, origins, leave_out, among, by_node)
   found = walk.run(@moves, jumps, first_scores, settings, contest)
 
   entries = @entries(contest, found)

@@ -2,8 +2,14 @@
 
 part of pagerank
 
-// `origins` says for each node whether a walker may restart there, and is none with no restart
-// weights.
+// Says for each node whether a walker may restart there, or returns none if there are no restart
+// weights. It needs the weights as they were given, since a small one's share may round to 0. It
+// takes them so that they're freed before the run.
+fn origins_of(take weights: List<F64>?) -> List<Bool>? {
+  weights.map(given => given.map(weight => weight > 0.0))
+}
+
+// `origins` comes from `origins_of`.
 fn Graph.contest(
   self,
   length: Int,
